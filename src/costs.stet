@@ -1,0 +1,63 @@
+// What it costs to hear one sound as another. The lower the cost, the likelier the mistake.
+import unicode
+import ./comments
+import ./sounds { Alphabet, Sound }
+
+type Hundredths = Decimal(2)
+
+// The cost of all the mistakes that it takes to hear one phrase as another.
+pub type Distance = Hundredths where it >= 0
+
+// The cost of one mistake.
+pub type Cost = Hundredths where 0 <= it <= 1
+
+// The cost of a mistake that the file doesn't list.
+const unrelated: Cost = 1
+
+pub table Problem | message: LogLine {
+  not_utf8        | "the line isn't UTF-8"
+  malformed       | "expected two sounds and a cost, as in: M N 0.3"
+  bad_cost        | "a cost is a number from 0 to 1, with at most two decimal places"
+  same_sound      | "a sound can't be confused with itself"
+  contradiction   | "an earlier line gives these sounds a different cost"
+}
+
+// `listed[a][b]` is the cost of hearing a as b. A row ends at the last sound that has a cost in it.
+pub type Costs { listed: List<List<Cost?>> = [] }
+
+pub fn Costs.new() -> Costs { Costs {} }
+
+// Either sound may be silence, which gives the cost of dropping or adding the other.
+pub fn Costs.between(self, said: Sound, heard: Sound) -> Cost {
+  claim if said == heard { result == 0 }
+
+  if said == heard { 0 } else { @listed_cost(said, heard) else unrelated }
+}
+
+// Reads a line such as "M N 0.3", or "T - 0.5" for a sound that's easily dropped or added.
+pub fn Costs.add_line(edit self, line: [u8], edit alphabet: Alphabet) {
+  text = line.utf8() else fail Problem.not_utf8
+  fields = unicode.words(comments.strip(text))
+  if fields.is_empty() { return }
+  [first, second, number] = fields else fail Problem.malformed
+  cost = parse_cost(number) else fail Problem.bad_cost
+  a = alphabet.sound(first)
+  b = alphabet.sound(second)
+  if a == b { fail Problem.same_sound }
+  if @listed_cost(a, b) is some(earlier) and earlier != cost { fail Problem.contradiction }
+  @list(a, b, cost)
+  @list(b, a, cost)
+}
+
+fn parse_cost(text: Str) -> Cost? { Cost.of(try Hundredths.read(text)) }
+
+fn Costs.listed_cost(self, said: Sound, heard: Sound) -> Cost? {
+  row = try @listed.get(said)
+  try row.get(heard)
+}
+
+fn Costs.list(edit self, said: Sound, heard: Sound, cost: Cost) {
+  @listed.grow_to(said + 1, [])
+  @listed[said].grow_to(heard + 1, none)
+  @listed[said][heard] = cost
+}
