@@ -1,0 +1,63 @@
+// The pronunciation list, in the format of the CMU Pronouncing Dictionary.
+import unicode
+import ./comments
+import ./sounds { Alphabet, Sound, silence }
+
+pub type Pronunciation = List<Sound> where it.size > 0
+
+// All the ways to say one word.
+pub type Word = List<Pronunciation> where it.size > 0
+
+pub table Problem | message: LogLine {
+  not_utf8        | "the sounds aren't UTF-8"
+  no_sounds       | "expected a word and its sounds, as in: undo AH N D UW"
+  silent          | "- isn't a sound, and only has a meaning in the costs"
+}
+
+// The keys are made by `unicode.name_key`, as a command's words are.
+pub type Lexicon { pub readonly entries: Map<Text, Word> = Map() }
+
+pub fn Lexicon.new() -> Lexicon { Lexicon {} }
+
+// Reads a line such as "undo AH0 N D UW1". A word that's listed again gains a pronunciation.
+pub fn Lexicon.add_line(edit self, line: [u8], edit alphabet: Alphabet) {
+  if line.starts_with(";;;") { return }
+  text = line.utf8() else {
+    // CMUdict 0.7b spells one word in Latin-1. No command can match it, so it isn't needed.
+    if line.cut(' ').1 is some(rest) and rest.utf8() is not none { return }
+    fail Problem.not_utf8
+  }
+
+  fields = unicode.words(comments.strip(text))
+  if fields.is_empty() { return }
+  if fields.size == 1 { fail Problem.no_sounds }
+  pronunciation = fields[1..].map(name => alphabet.sound(name))
+  if pronunciation.has(silence) { fail Problem.silent }
+
+  spelling = unicode.name_key(without_variant_number(fields[0]))
+  if edit @entries.get(spelling) is some(word) {
+    word.push_unique(pronunciation)
+  } else {
+    @entries[spelling] = [pronunciation]
+  }
+}
+
+// Returns none if any of the words isn't listed.
+pub fn Lexicon.pronounce(self, spellings: [Text]) -> List<Word>? {
+  claim (result is none) == spellings.any(spelling => not @entries.has(spelling))
+  claim if result is some(words) {
+    words.size == spellings.size
+      and every at, spelling in spellings { @entries.get(spelling) == words[at] }
+  }
+
+  var words = List<Word>()
+  for spelling in spellings { words.push(try @entries.get(spelling)) }
+  words
+}
+
+// CMUdict writes a word's second pronunciation under "word(2)".
+fn without_variant_number(entry: Str) -> Str {
+  inner = entry.strip_suffix(")") else return entry
+  (spelling, number) = inner.cut_last('(')
+  if number?.parse_digits(10) is not none { spelling } else { entry }
+}

@@ -1,0 +1,41 @@
+// Writes out how a phrase is said, with / between a word's pronunciations and a comma after it.
+fn say(file: [u8], spellings: [Text]) -> Text? {
+  var alphabet = Alphabet.new(), lexicon = Lexicon.new()
+  for line in file.split('\n') { lexicon.add_line(line, edit alphabet) }
+  words = try lexicon.pronounce(spellings)
+  words
+    .map(word => word.map(way => way.map(sound => alphabet.name(sound)).join(" ")).join(" / "))
+    .join(", ")
+}
+
+const sample = """
+  ;;; CMUdict's own kind of comment
+  THE  DH AH0
+  THE(1)  DH AH1
+  THE(2)  DH IY0
+  line l ay n  # in lower case
+
+  (PAREN  P ER0 EH1 N
+  """
+
+test "a word has each of its different pronunciations" {
+  expect say(sample, ["the", "line"]) == "DH AH / DH IY, L AY N"
+  expect say(sample, ["(paren"]) == "P ER EH N"
+  expect say("git G IH T\ngit JH IH T", ["git"]) == "G IH T / JH IH T"
+}
+
+test "a word isn't guessed from others that are spelled like it" {
+  expect say(sample, ["the", each("lines", "lin", "theline", "the-line", "line's")]) is none
+}
+
+test "a word in Latin-1 doesn't spoil the list" {
+  file = concat(["D", [0xc9], "J", [0xc0], "  D EY2 JH AA1\nup AH1 P"])
+  expect say(file, ["up"]) == "AH P"
+  expect say(file, ["déjà"]) is none
+}
+
+test "a line that can't be a pronunciation is refused" {
+  expect say(each("undo", "undo # to do"), []) fails :no_sounds
+  expect say("undo AH N - D UW", []) fails :silent
+  expect say(concat(["undo ", [0xc9]]), []) fails :not_utf8
+}
