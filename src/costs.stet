@@ -3,7 +3,7 @@ import unicode
 import ./comments
 import ./sounds { Alphabet, Sound }
 
-type Hundredths = Decimal(2)
+pub type Hundredths = Decimal(2)
 
 // The cost of all the mistakes that it takes to hear one phrase as another.
 pub type Distance = Hundredths where it >= 0

@@ -1,0 +1,85 @@
+// The cheapest way to hear one phrase as another: a weighted edit distance between two lattices.
+import ./costs { Cost, Costs, Distance }
+import ./lattices { Arc, Lattice }
+import ./sounds { Sound, silence }
+
+// One position in an alignment. If a sound is dropped or added, the other side has silence.
+pub data Column { said: Sound, heard: Sound, cost: Cost }
+
+// In a list of these, `rows[i][j]` is the least cost of hearing what's said up to node i as the
+// other phrase up to node j.
+type Row = List<Distance>
+
+// A last step into a cell of the table. A side that stays at its node has a silent arc.
+type Step { said: Arc, heard: Arc, total: Distance }
+
+// The least distance between any way to say the one phrase and any way to say the other.
+pub fn distance(said: Lattice, heard: Lattice, costs: Costs) -> Distance {
+  all_rows(said, heard, costs)[said.last_node()][heard.last_node()]
+}
+
+// Lines up the two pronunciations that are closest.
+pub fn align(said: Lattice, heard: Lattice, costs: Costs) -> List<Column> {
+  rows = all_rows(said, heard, costs)
+  var columns = List<Column>(), i = said.last_node(), j = heard.last_node()
+  while best_step(rows[..i], rows[i][..j], said, heard, costs) is some(step) {
+    cost = costs.between(step.said.sound, step.heard.sound)
+    columns.push(Column { said: step.said.sound, heard: step.heard.sound, cost })
+    (i, j) = (step.said.source, step.heard.source)
+  }
+
+  columns.reverse()
+  columns
+}
+
+fn all_rows(said: Lattice, heard: Lattice, costs: Costs) -> List<Row> {
+  var rows = List<Row>()
+  for _ in said.arcs_into { rows.push(next_row(rows, said, heard, costs)) }
+  rows
+}
+
+fn next_row(rows: [Row], said: Lattice, heard: Lattice, costs: Costs) -> Row {
+  var row = List<Distance>()
+  row.reserve(heard.arcs_into.size)
+  for _ in heard.arcs_into {
+    row.push(best_step(rows, row, said, heard, costs)?.total else 0)
+  }
+
+  row
+}
+
+// Finds the cheapest step into the cell that comes after `row`, in the row that comes after `rows`.
+// Only the first cell of the table has none.
+inline fn best_step(
+  rows: [Row],
+  row: [Distance],
+  said: Lattice,
+  heard: Lattice,
+  costs: Costs,
+) -> Step? {
+  (i, j) = (rows.size, row.size)
+  var best: Step? = none
+  for a in said.arcs_into[i] {
+    for b in heard.arcs_into[j] {
+      best = cheaper(best, step_from(rows[a.source][b.source], a, b, costs))
+    }
+
+    best = cheaper(best, step_from(rows[a.source][j], a, stay_at(j), costs))
+  }
+
+  for b in heard.arcs_into[j] {
+    best = cheaper(best, step_from(row[b.source], stay_at(i), b, costs))
+  }
+
+  best
+}
+
+fn stay_at(node: Size) -> Arc { Arc { source: node, sound: silence } }
+
+fn step_from(so_far: Distance, said: Arc, heard: Arc, costs: Costs) -> Step {
+  Step { said, heard, total: so_far + costs.between(said.sound, heard.sound) }
+}
+
+fn cheaper(best: Step?, step: Step) -> Step {
+  if best is some(earlier) and earlier.total <= step.total { earlier } else { step }
+}
