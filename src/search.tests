@@ -1,0 +1,100 @@
+import ./commands { Effect }
+import ./costs { Hundredths }
+import ./lexicon { Lexicon }
+import ./model { Ways }
+import ./sounds { Alphabet }
+import ./vocabulary
+
+type Application = editor | mail | shell
+
+// Any two of the lists share an application, but the three together don't.
+table Place  | written: Str    | applications: List<Application> {
+  anywhere   | "*"             | [:editor, :mail, :shell]
+  not_shell  | "editor, mail"  | [:editor, :mail]
+  not_mail   | "shell, editor" | [:editor, :shell]
+  not_editor | "mail, shell"   | [:mail, :shell]
+  editor     | "editor"        | [:editor]
+}
+
+type ShortPhrase = List<Ways> where 1 <= it.size <= 2
+data Entry { words: ShortPhrase, place: Place, effect: Effect }
+type Entries = List<Entry> where it.size <= 6
+type Limit = Int where 0 <= it <= 150
+
+// A collision's rank, its distance in hundredths, and its commands' positions in the list.
+type Finding = (Int, Int, List<Int>)
+
+// Writes the entries out as the lines of the three files, and searches those.
+fn findings(entries: [Entry], limit: Limit) -> List<Finding> {
+  var alphabet = Alphabet.new(), prices = Costs.new(), words = Lexicon.new()
+  var listed = List<commands.Command>()
+  for line in model.costs_file.lines() { prices.add_line(line, edit alphabet) }
+  for at, entry in entries {
+    var phrase = ""
+    for position, ways in entry.words {
+      spelling = "word-{at}-{position}"
+      phrase.add(" {spelling}")
+      for way in ways {
+        words.add_line("{spelling} {way.map(phone => phone.name).join(" ")}", edit alphabet)
+      }
+    }
+
+    line = "{phrase} | {entry.place.written} | {entry.effect.name}"
+    listed.push(commands.parse_line(line, at) else panic("the line isn't blank"))
+  }
+
+  spoken = vocabulary.pronounce(listed, words).spoken
+  find_collisions(spoken, prices, Distance(Hundredths.units(limit))).map(
+    collision => (
+      Int(collision.damage()),
+      collision.distance.units,
+      [collision.command.command.line_number, collision.sounds_like.command.line_number],
+    )
+  )
+}
+
+// The first of `positions` is compared with the rest.
+fn model_finding(entries: [Entry], positions: List<Int>, limit: Limit) -> Finding? {
+  involved = positions.map(at => entries[at])
+  if not Application.all.any(one => involved.all(entry => entry.place.applications.has(one))) {
+    return none
+  }
+
+  rest = involved[1..].flat_map(entry => entry.words)
+  distance = model.hundredths_between(involved[0].words, rest)
+  if distance > limit { return none }
+  effects = involved.map(entry => entry.effect)
+  rank = if effects.has(:deletes) or effects.has(:sends) {
+    0
+  } else if effects.has(:edits) {
+    1
+  } else {
+    2
+  }
+
+  (rank, distance, positions)
+}
+
+fn model_findings(entries: [Entry], limit: Limit) -> List<Finding> {
+  var groups = List<List<Int>>()
+  for a in 0..entries.size {
+    for b in a + 1..entries.size { groups.push([a, b]) }
+  }
+
+  groups.filter_map(positions => model_finding(entries, positions, limit)).sorted()
+}
+
+test "finds and ranks just what trying every combination does" (entries: Entries, limit: Limit) {
+  expect findings(entries, limit) == model_findings(entries, limit)
+}
+
+test "a distant collision that could delete or send comes before an exact harmless one" {
+  entries = [
+    Entry { words: [[[:t]]], place: :anywhere, effect: :harmless },
+    Entry { words: [[[:t]]], place: :anywhere, effect: :harmless },
+    Entry { words: [[[:m, :m, :m]]], place: :anywhere, effect: :harmless },
+    Entry { words: [[[:m, :m, :n]]], place: :anywhere, effect: each(:deletes, :sends) },
+  ]
+  expect findings(entries, 30) == [(0, 30, [2, 3]), (2, 0, [0, 1])]
+  expect findings(entries, 29) == [(2, 0, [0, 1])]
+}
