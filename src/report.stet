@@ -1,0 +1,99 @@
+// Words the findings for the terminal.
+import printf
+import unicode
+import ./alignment { Column }
+import ./collisions { Collision, Damage }
+import ./commands { Command }
+import ./costs { Costs }
+import ./scopes { Scope }
+import ./sounds { Alphabet }
+import ./vocabulary { Unchecked, Vocabulary }
+
+table heading(damage: Damage) -> Str {
+  :deletes_or_sends => "COULD DELETE OR SEND SOMETHING"
+  :edits            => "COULD EDIT SOMETHING"
+  :harmless         => "HARMLESS"
+}
+
+// Passes the report to `add` a piece at a time. `found` is in order of rank.
+pub fn write<E>(
+  found: [Collision],
+  vocabulary: Vocabulary,
+  costs: Costs,
+  alphabet: Alphabet,
+  add: fn([u8]) fails E,
+) {
+  for at, collision in found {
+    if at == 0 or found[at - 1].damage() != collision.damage() {
+      add("{heading(collision.damage())}\n\n")
+    }
+
+    add("{at + 1}. {describe(collision)}\n{aligned_sounds(collision, costs, alphabet)}\n")
+  }
+
+  if not vocabulary.unchecked.is_empty() {
+    add("UNCHECKED\n\n{unchecked_words(vocabulary.unchecked)}\n")
+  }
+
+  add("{summary(found.size, vocabulary)}\n")
+}
+
+fn describe(collision: Collision) -> Text {
+  ours = quoted(collision.command.command)
+  theirs = quoted(collision.sounds_like.command)
+  "{ours} sounds like {theirs} {place(collision.scope)}, at distance {collision.distance}"
+}
+
+// A row of sounds for each side, and below them the cost of each one that differs.
+fn aligned_sounds(collision: Collision, costs: Costs, alphabet: Alphabet) -> Text {
+  columns = alignment.align(collision.command.lattice, collision.sounds_like.lattice, costs)
+  var rows: List<List<Text>> = [
+    [label(collision.command.command)] + columns.map(column => Text(alphabet.name(column.said))),
+    [label(collision.sounds_like.command)]
+      + columns.map(column => Text(alphabet.name(column.heard))),
+  ]
+  if columns.any(column => column.said != column.heard) {
+    rows.push([Text("cost")] + columns.map(cost_cell))
+  }
+
+  unicode.format_table(rows, []).lines().map(line => "   {line.trim_end()}\n").join("")
+}
+
+fn cost_cell(column: Column) -> Text {
+  if column.said == column.heard { "" } else { column.cost.text().without_trailing_zeros() }
+}
+
+// Lists each unknown word once, with the commands that it keeps from being checked.
+fn unchecked_words(unchecked: [Unchecked]) -> Text {
+  var users = Map<Text, List<Text>>()
+  for entry in unchecked {
+    for word in Set.of(entry.unknown_words) {
+      users.get_or_insert(word, []).push("   {quoted(entry.command)} ({label(entry.command)})\n")
+    }
+  }
+
+  users
+    .map((word, lines) => {
+      "\"{printf.replace_control_chars(word)}\" has no pronunciation, in:\n{lines.join("")}"
+    })
+    .join("")
+}
+
+fn summary(collision_count: Size, vocabulary: Vocabulary) -> Text {
+  found = collision_count.with_noun("collision", "collisions")
+  checked = vocabulary.spoken.size.with_noun("checked command", "checked commands")
+  "{found} among {checked}, with {vocabulary.unchecked.size} unchecked."
+}
+
+fn quoted(command: Command) -> Text {
+  "\"{printf.replace_control_chars(command.phrase.join(" "))}\""
+}
+
+fn label(command: Command) -> Text { "line {command.line_number}, {command.effect.name}" }
+
+fn place(scope: Scope) -> Text {
+  match scope {
+    :everywhere => "everywhere"
+    :only(applications) => "in {printf.replace_control_chars(applications.join(" and "))}"
+  }
+}
