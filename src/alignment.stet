@@ -18,6 +18,18 @@ pub fn distance(said: Lattice, heard: Lattice, costs: Costs) -> Distance {
   all_rows(said, heard, costs)[said.last_node()][heard.last_node()]
 }
 
+// For each node of `heard`, the distance from all of `said` to the sounds that lead to that node.
+// Returns none if they're all over the limit.
+pub fn distances_to_beginnings(
+  said: Lattice,
+  heard: Lattice,
+  costs: Costs,
+  limit: Distance,
+) -> List<Distance>? {
+  last_row = all_rows(said, heard, costs)[said.last_node()]
+  if last_row.any(cell => cell <= limit) { last_row } else { none }
+}
+
 // Lines up the two pronunciations that are closest.
 pub fn align(said: Lattice, heard: Lattice, costs: Costs) -> List<Column> {
   rows = all_rows(said, heard, costs)

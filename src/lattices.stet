@@ -17,6 +17,19 @@ pub fn Lattice.of_words(words: [Word]) -> Lattice {
 
 pub fn Lattice.last_node(self) -> Size { @arcs_into.size - 1 }
 
+// The phrase played backward. Node n becomes node `last_node() - n`.
+pub fn Lattice.reversed(self) -> Lattice {
+  last = @last_node()
+  var arcs_into = List.filled(last + 1, List<Arc>())
+  for node, arcs in @arcs_into {
+    for arc in arcs {
+      arcs_into[last - arc.source].push(Arc { source: last - node, sound: arc.sound })
+    }
+  }
+
+  Lattice { arcs_into }
+}
+
 // A word's pronunciations branch from the last node, and meet again at a new last node.
 fn add_word(edit arcs_into: List<List<Arc>>, word: Word) {
   start = arcs_into.size - 1

@@ -3,6 +3,8 @@ import server/scenarios { CommandResult, run_command, start_command, write_file 
 
 const pronunciations = """
   ;;; a sample
+  align AH0 L AY1 N
+  a AH0
   end EH1 N D
   line L AY1 N
   lime L AY1 M
@@ -66,6 +68,23 @@ test "collisions are printed with their sounds aligned, and the dangerous ones f
     expect run_command(everything) == CommandResult { exit_code: 1, stdout }
     expect run_command("{everything} --max-distance 0.3").stdout.contains("\n2 collisions")
     expect run_command("{everything} -d 0").stdout.contains("\n1 collision ")
+  })
+}
+
+test "a command that sounds like two others run together is reported" with scenarios {
+  stdout = """
+    COULD DELETE OR SEND SOMETHING
+
+    1. "align" sounds like "a" + "lime" in editor, at distance 0.30
+       line 1, edits                       AH  L  AY  N
+       line 2, harmless + line 3, deletes  AH  L  AY  M
+       cost                                           0.3
+
+    1 collision among 3 checked commands, with 0 unchecked.
+
+    """
+  with_commands("align | editor | edits\na | * | harmless\nlime | * | deletes", () => {
+    expect run_command(everything) == CommandResult { exit_code: 1, stdout }
   })
 }
 

@@ -40,17 +40,18 @@ pub fn write<E>(
 
 fn describe(collision: Collision) -> Text {
   ours = quoted(collision.command.command)
-  theirs = quoted(collision.sounds_like.command)
+  theirs = collision.sounds_like.map(other => quoted(other.command)).join(" + ")
   "{ours} sounds like {theirs} {place(collision.scope)}, at distance {collision.distance}"
 }
 
 // A row of sounds for each side, and below them the cost of each one that differs.
 fn aligned_sounds(collision: Collision, costs: Costs, alphabet: Alphabet) -> Text {
-  columns = alignment.align(collision.command.lattice, collision.sounds_like.lattice, costs)
+  theirs = collisions.run_together(collision.sounds_like)
+  columns = alignment.align(collision.command.lattice, theirs, costs)
+  their_label = collision.sounds_like.map(other => label(other.command)).join(" + ")
   var rows: List<List<Text>> = [
     [label(collision.command.command)] + columns.map(column => Text(alphabet.name(column.said))),
-    [label(collision.sounds_like.command)]
-      + columns.map(column => Text(alphabet.name(column.heard))),
+    [their_label] + columns.map(column => Text(alphabet.name(column.heard))),
   ]
   if columns.any(column => column.said != column.heard) {
     rows.push([Text("cost")] + columns.map(cost_cell))

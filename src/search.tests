@@ -44,13 +44,8 @@ fn findings(entries: [Entry], limit: Limit) -> List<Finding> {
   }
 
   spoken = vocabulary.pronounce(listed, words).spoken
-  find_collisions(spoken, prices, Distance(Hundredths.units(limit))).map(
-    collision => (
-      Int(collision.damage()),
-      collision.distance.units,
-      [collision.command.command.line_number, collision.sounds_like.command.line_number],
-    )
-  )
+  find_collisions(spoken, prices, Distance(Hundredths.units(limit)))
+    .map(collision => (Int(collision.damage()), collision.distance.units, collision.line_numbers()))
 }
 
 // The first of `positions` is compared with the rest.
@@ -79,6 +74,11 @@ fn model_findings(entries: [Entry], limit: Limit) -> List<Finding> {
   var groups = List<List<Int>>()
   for a in 0..entries.size {
     for b in a + 1..entries.size { groups.push([a, b]) }
+    for b in 0..entries.size {
+      for c in 0..entries.size {
+        if b != a and c != a { groups.push([a, b, c]) }
+      }
+    }
   }
 
   groups.filter_map(positions => model_finding(entries, positions, limit)).sorted()
@@ -90,11 +90,30 @@ test "finds and ranks just what trying every combination does" (entries: Entries
 
 test "a distant collision that could delete or send comes before an exact harmless one" {
   entries = [
-    Entry { words: [[[:t]]], place: :anywhere, effect: :harmless },
-    Entry { words: [[[:t]]], place: :anywhere, effect: :harmless },
+    Entry { words: [[[:t, :n]]], place: :anywhere, effect: :harmless },
+    Entry { words: [[[:t, :n]]], place: :anywhere, effect: :harmless },
     Entry { words: [[[:m, :m, :m]]], place: :anywhere, effect: :harmless },
     Entry { words: [[[:m, :m, :n]]], place: :anywhere, effect: each(:deletes, :sends) },
   ]
   expect findings(entries, 30) == [(0, 30, [2, 3]), (2, 0, [0, 1])]
   expect findings(entries, 29) == [(2, 0, [0, 1])]
+}
+
+test "a pair needs one application that has all three commands" {
+  var entries = [
+    Entry { words: [[[:m, :t]]], place: :not_shell, effect: :harmless },
+    Entry { words: [[[:m]]], place: :not_mail, effect: :harmless },
+    Entry { words: [[[:t]]], place: :not_editor, effect: :deletes },
+  ]
+  expect findings(entries, 0) == []
+  entries[2].place = :editor
+  expect findings(entries, 0) == [(0, 0, [0, 1, 2])]
+}
+
+test "a pair may be one command twice, and may break inside a word's second pronunciation" {
+  entries = [
+    Entry { words: [[[:m]], [[:n, :n, :n], [:t, :m, :t]]], place: :anywhere, effect: :edits },
+    Entry { words: [[[:m, :t]]], place: :anywhere, effect: :harmless },
+  ]
+  expect findings(entries, 0) == [(1, 0, [0, 1, 1])]
 }
