@@ -26,8 +26,19 @@ pub fn distances_to_beginnings(
   costs: Costs,
   limit: Distance,
 ) -> List<Distance>? {
-  last_row = all_rows(said, heard, costs)[said.last_node()]
-  if last_row.any(cell => cell <= limit) { last_row } else { none }
+  // Costs only add up, so it's hopeless once no arc leads on from a row that's within the limit.
+  // For most phrases that takes two or three rows.
+  var rows = List<Row>(), last_close = 0
+  for node in 0..=said.last_node() {
+    rows.push(next_row(rows, said, heard, costs))
+    if rows[node].any(cell => cell <= limit) {
+      last_close = node
+    } else if not said.has_arc_across(last_close, node) {
+      return none
+    }
+  }
+
+  rows.pop()
 }
 
 // Lines up the two pronunciations that are closest.

@@ -17,6 +17,11 @@ pub fn Lattice.of_words(words: [Word]) -> Lattice {
 
 pub fn Lattice.last_node(self) -> Size { @arcs_into.size - 1 }
 
+// Whether an arc leads from `low` or before it to a node after `high`.
+pub fn Lattice.has_arc_across(self, low: Size, high: Size) -> Bool {
+  @arcs_into[high + 1..].any(arcs => arcs.any(arc => arc.source <= low))
+}
+
 // The phrase played backward. Node n becomes node `last_node() - n`.
 pub fn Lattice.reversed(self) -> Lattice {
   last = @last_node()

@@ -3,6 +3,7 @@
 // Trying each command against each pair would take cubic time. But an alignment with a pair passes
 // some node of the command as one half ends and the other begins. So it's enough to find which
 // commands sound like a beginning of it and which like an ending, and to join those that meet.
+import parallel
 import ./alignment
 import ./collisions { Collision }
 import ./costs { Costs, Distance }
@@ -19,9 +20,10 @@ pub fn find_collisions(spoken: [Spoken], costs: Costs, limit: Distance) -> List<
 
   forward = spoken.map(one => one.lattice)
   backward = forward.map(lattice => lattice.reversed())
+  close = parallel.filled_by(spoken.size, at => candidates(at, forward, backward, costs, limit))
   var found = List<Collision>()
   for at, command in spoken {
-    for indexes in candidates(at, forward, backward, costs, limit) {
+    for indexes in close[at] {
       var others = List<read Spoken>()
       for index in indexes { others.push(spoken[index]) }
       if collisions.between(command, others, costs, limit) is some(collision) {

@@ -1,0 +1,41 @@
+#!/bin/sh
+# Runs the built program on a list as long as CMUdict, and on more commands than a large voice setup
+# has. Two collisions are planted among them.
+set -eu
+
+awk -v count="${COMMANDS:-5000}" '
+  function below(n) { seed = seed * 16807 % 2147483647; return seed % n }
+  function sounds(size,  text, i) {
+    for (i = 0; i < size; i++) text = text " " (i % 2 ? "V" below(15) "x1" : "C" below(24) "x")
+    return text
+  }
+  BEGIN {
+    seed = 1
+    for (n = 0; n < 135000; n++) {
+      size = 2 + below(6)
+      print "w" n sounds(size) > "words"
+      if (n % 8 == 0) print "w" n "(2)" sounds(size) > "words"
+    }
+    print "sendit S EH N D IH T\nsend S EH N D\nit IH T\nsand S AE N D" > "words"
+
+    print "EH AE 0.3" > "costs"
+    for (n = 0; n < 23; n++) print "C" n "x C" n + 1 "x 0.3" > "costs"
+    for (n = 0; n < 14; n++) print "V" n "x V" n + 1 "x 0.4" > "costs"
+
+    split("deletes sends edits harmless", effects, " ")
+    for (n = 0; n < count; n++) {
+      phrase = ""
+      for (size = 1 + below(4); size > 0; size--) phrase = phrase "w" below(1500) " "
+      print phrase "| " (n % 2 ? "*" : "app" below(10)) " | " effects[1 + below(4)] > "commands"
+    }
+    print "sendit | mail | sends\nsand | * | harmless\nit | * | harmless" > "commands"
+    print "send | mail | sends" > "commands"
+  }'
+
+start=$(date +%s)
+code=0
+"$PROGRAM" commands -p words -c costs > out || code=$?
+echo "$(tail -n 1 out) That took $(( $(date +%s) - start )) s."
+test "$code" = 1
+grep -qF '"sendit" sounds like "sand" + "it" in mail, at distance 0.30' out
+grep -qF '"sand" sounds like "send" in mail, at distance 0.30' out
