@@ -54,6 +54,13 @@ fn read_lines(
   }
 }
 
+// A misspelled sound in the costs would silently hide the collisions that its line was meant to
+// find.
+fn warn_of_unused(names: [Text]) {
+  if names.is_empty() { return }
+  Log.line("soundalike: warning: the costs name sounds that no word has: {names.join(" ")}")
+}
+
 fn read_inputs(options: Options) -> Inputs {
   var listed = List<Command>(), words = Lexicon.new(), prices = Costs.new()
   var alphabet = Alphabet.new()
@@ -65,7 +72,9 @@ fn read_inputs(options: Options) -> Inputs {
     read_lines(file, (line, _) => words.add_line(line, edit alphabet))
   }
 
+  pronounced_count = alphabet.all_names().size
   read_lines(options.costs, (line, _) => prices.add_line(line, edit alphabet))
+  warn_of_unused(alphabet.all_names()[pronounced_count..])
   Inputs { commands: listed, lexicon: words, costs: prices, alphabet }
 }
 

@@ -61,6 +61,7 @@ test "collisions are printed with their sounds aligned, and the dangerous ones f
        line 1, harmless  R  AY  T
        line 2, harmless  R  AY  T
 
+    Applications: editor (2), mail (1), shell (2)
     3 collisions among 6 checked commands, with 0 unchecked.
 
     """
@@ -80,6 +81,7 @@ test "a command that sounds like two others run together is reported" with scena
        line 2, harmless + line 3, deletes  AH  L  AY  M
        cost                                           0.3
 
+    Applications: editor (1)
     1 collision among 3 checked commands, with 0 unchecked.
 
     """
@@ -90,8 +92,12 @@ test "a command that sounds like two others run together is reported" with scena
 
 test "commands in different applications don't collide" with scenarios {
   with_commands("write | editor | deletes\nright | mail | sends\nright | shell | edits", () => {
-    expect run_command(everything)
-      == CommandResult { stdout: "0 collisions among 3 checked commands, with 0 unchecked.\n" }
+    stdout = """
+      Applications: editor (1), mail (1), shell (1)
+      0 collisions among 3 checked commands, with 0 unchecked.
+
+      """
+    expect run_command(everything) == CommandResult { stdout }
   })
 }
 
@@ -127,6 +133,16 @@ test "a control character in the input doesn't reach the terminal" with scenario
     stdout = run_command(everything).stdout
     expect stdout.contains("\"a\u{fffd}\" has no") and stdout.contains(" in b\u{fffd},")
     expect not stdout.contains("\u{1b}")
+  })
+}
+
+test "a sound that's only in the costs gets a warning" with scenarios {
+  with_commands("", () => {
+    write_file("costs", "M NN 0.3\nM N 0.3\nzh - 0.5")
+    expect run_command(everything) == CommandResult {
+      stdout: "0 collisions among 0 checked commands, with 0 unchecked.\n",
+      stderr: "soundalike: warning: the costs name sounds that no word has: \"NN ZH\"\n",
+    }
   })
 }
 

@@ -35,6 +35,7 @@ pub fn write<E>(
     add("UNCHECKED\n\n{unchecked_words(vocabulary.unchecked)}\n")
   }
 
+  add(applications_line(vocabulary))
   add("{summary(found.size, vocabulary)}\n")
 }
 
@@ -78,6 +79,21 @@ fn unchecked_words(unchecked: [Unchecked]) -> Text {
       "\"{printf.replace_control_chars(word)}\" has no pronunciation, in:\n{lines.join("")}"
     })
     .join("")
+}
+
+// A misspelled application would hide its command's collisions. Here it stands out.
+fn applications_line(vocabulary: Vocabulary) -> Text {
+  commands =
+    vocabulary.spoken.map(one => one.command) + vocabulary.unchecked.map(one => one.command)
+  var counts = Map<Text, Int>()
+  for command in commands {
+    :only(applications) = command.scope else continue
+    for application in applications { counts.increment(application) }
+  }
+
+  if counts.is_empty() { return "" }
+  listed = counts.map((application, count) => "{application} ({count})").sorted()
+  "Applications: {printf.replace_control_chars(listed.join(", "))}\n"
 }
 
 fn summary(collision_count: Size, vocabulary: Vocabulary) -> Text {

@@ -25,6 +25,9 @@ pub fn Alphabet.sound(edit self, written: Str) -> Sound {
 
 pub fn Alphabet.name(self, sound: Sound) -> Str { @names[sound] }
 
+// In the order that they were first named.
+pub fn Alphabet.all_names(self) -> [Text] { @names }
+
 fn without_stress(written: Str) -> Str {
   last = written.size - 1
   if last > 0 and written[last] is '0'..='2' { written[..last] } else { written }
