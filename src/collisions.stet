@@ -4,7 +4,7 @@ import ./alignment
 import ./commands { Effect }
 import ./costs { Costs, Distance }
 import ./lattices { Lattice }
-import ./scopes { Scope }
+import ./scopes { Scope, is_active }
 import ./vocabulary { Spoken }
 
 // The worst comes first.
@@ -23,6 +23,16 @@ pub type Collision {
   pub readonly scope: Scope,
   pub readonly distance: Distance,
 }
+  // Commands that can never be active together are never a collision.
+  claim any application: Text { all_active(@command, @sounds_like, application) }
+  claim every application: Text {
+    is_active(@scope, application) == all_active(@command, @sounds_like, application)
+  }
+
+spec fn all_active(command: Spoken, others: [read Spoken], application: Text) -> Bool {
+  is_active(command.command.scope, application)
+    and every other in others { is_active(other.command.scope, application) }
+}
 
 // Returns none if the commands are never all active together, or are further apart than `limit`.
 pub fn between(
@@ -34,7 +44,15 @@ pub fn between(
   from command, sounds_like
 
   var scope = command.command.scope
-  for other in sounds_like { scope = try scopes.shared(scope, other.command.scope) }
+  for at, other in sounds_like {
+    invariant every application: Text {
+      is_active(scope, application) == all_active(command, sounds_like[..at], application)
+    }
+
+    scope = try scopes.shared(scope, other.command.scope)
+  }
+
+  prove is_active(scope, if scope is :only(applications) { applications[0] } else { "" })
   distance = alignment.distance(command.lattice, run_together(sounds_like), costs)
   if distance > limit { return none }
   Collision { command, sounds_like, scope, distance }
@@ -44,8 +62,24 @@ pub fn run_together(spoken: [read Spoken]) -> Lattice {
   Lattice.of_words(spoken.flat_map(one => one.words))
 }
 
+pub spec fn is_dangerous(collision: Collision) -> Bool {
+  collision.command.command.effect is :deletes | :sends
+    or any other in collision.sounds_like { other.command.effect is :deletes | :sends }
+}
+
+// No collision that could delete or send something comes after one that couldn't.
+pub spec fn has_dangerous_first(collisions: [Collision]) -> Bool {
+  every j in 0..collisions.size {
+    every i in 0..j {
+      if is_dangerous(collisions[j]) { is_dangerous(collisions[i]) }
+    }
+  }
+}
+
 // A mishearing can go either way, so the worst of the commands decides.
 pub fn Collision.damage(self) -> Damage {
+  claim (result is :deletes_or_sends) == is_dangerous(self)
+
   var worst = damage_of(@command.command.effect)
   for other in @sounds_like {
     damage = damage_of(other.command.effect)
@@ -61,6 +95,9 @@ pub fn Collision.line_numbers(self) -> List<Int> {
 
 // Puts the most damaging first, and among those the closest. Ties go in the order of their lines.
 pub fn rank(edit collisions: [Collision]) {
+  claim has_dangerous_first(collisions)
+  claim is_permutation(collisions, old collisions)
+
   collisions.sort_by(
     collision => (Int(collision.damage()), collision.distance, collision.line_numbers())
   )

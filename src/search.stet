@@ -17,6 +17,7 @@ type Part { index: Size, distances: List<Distance> }
 // Returns them in order of rank.
 pub fn find_collisions(spoken: [Spoken], costs: Costs, limit: Distance) -> List<Collision> {
   from spoken
+  claim collisions.has_dangerous_first(result)
 
   forward = spoken.map(one => one.lattice)
   backward = forward.map(lattice => lattice.reversed())
