@@ -1,6 +1,6 @@
 // The cheapest way to hear one phrase as another: a weighted edit distance between two lattices.
 import ./costs { Cost, Costs, Distance }
-import ./lattices { Arc, Lattice }
+import ./lattices { Arc, Lattice, leads_to }
 import ./sounds { Sound, silence }
 
 // One position in an alignment. If a sound is dropped or added, the other side has silence.
@@ -15,6 +15,10 @@ type Step { said: Arc, heard: Arc, total: Distance }
 
 // The least distance between any way to say the one phrase and any way to say the other.
 pub fn distance(said: Lattice, heard: Lattice, costs: Costs) -> Distance {
+  claim every sounds: [Sound] {
+    if said.has_path(sounds) and heard.has_path(sounds) { result == 0 }
+  }
+
   all_rows(said, heard, costs)[said.last_node()][heard.last_node()]
 }
 
@@ -55,16 +59,42 @@ pub fn align(said: Lattice, heard: Lattice, costs: Costs) -> List<Column> {
   columns
 }
 
+// Row i has a zero at each node that the same sounds lead to in both phrases.
+spec fn has_zeros(row: [Distance], i: Int, said: Lattice, heard: Lattice) -> Bool {
+  every j in 0..row.size {
+    every sounds: [Sound] {
+      if leads_to(said.arcs_into, i, sounds) and leads_to(heard.arcs_into, j, sounds) {
+        row[j] == 0
+      }
+    }
+  }
+}
+
+spec fn all_have_zeros(rows: [Row], said: Lattice, heard: Lattice) -> Bool {
+  every i in 0..rows.size { has_zeros(rows[i], i, said, heard) }
+}
+
 fn all_rows(said: Lattice, heard: Lattice, costs: Costs) -> List<Row> {
+  claim all_have_zeros(result, said, heard)
+
   var rows = List<Row>()
-  for _ in said.arcs_into { rows.push(next_row(rows, said, heard, costs)) }
+  for _ in said.arcs_into {
+    invariant all_have_zeros(rows, said, heard)
+
+    rows.push(next_row(rows, said, heard, costs))
+  }
+
   rows
 }
 
 fn next_row(rows: [Row], said: Lattice, heard: Lattice, costs: Costs) -> Row {
+  claim if all_have_zeros(rows, said, heard) { has_zeros(result, rows.size, said, heard) }
+
   var row = List<Distance>()
   row.reserve(heard.arcs_into.size)
   for _ in heard.arcs_into {
+    invariant if all_have_zeros(rows, said, heard) { has_zeros(row, rows.size, said, heard) }
+
     row.push(best_step(rows, row, said, heard, costs)?.total else 0)
   }
 
@@ -80,6 +110,17 @@ inline fn best_step(
   heard: Lattice,
   costs: Costs,
 ) -> Step? {
+  claim if rows.size == 0 and row.size == 0 { result is none }
+  claim every a in said.arcs_into[rows.size] {
+    every b in heard.arcs_into[row.size] {
+      a.source < rows.size
+        and b.source < rows[a.source].size
+        and if a.sound == b.sound {
+          result is some(step) and step.total <= rows[a.source][b.source]
+        }
+    }
+  }
+
   (i, j) = (rows.size, row.size)
   var best: Step? = none
   for a in said.arcs_into[i] {

@@ -3,8 +3,9 @@
 import ./alignment
 import ./commands { Effect }
 import ./costs { Costs, Distance }
-import ./lattices { Lattice }
+import ./lattices { Lattice, is_way_to_say }
 import ./scopes { Scope, is_active }
+import ./sounds { Sound }
 import ./vocabulary { Spoken }
 
 // The worst comes first.
@@ -34,6 +35,13 @@ spec fn all_active(command: Spoken, others: [read Spoken], application: Text) ->
     and every other in others { is_active(other.command.scope, application) }
 }
 
+spec fn have_same_sounds(command: Spoken, others: [read Spoken]) -> Bool {
+  any sounds: [Sound] {
+    is_way_to_say(command.words, sounds)
+      and is_way_to_say(others.flat_map(one => one.words), sounds)
+  }
+}
+
 // Returns none if the commands are never all active together, or are further apart than `limit`.
 pub fn between(
   command: Spoken,
@@ -42,6 +50,12 @@ pub fn between(
   limit: Distance,
 ) -> Collision? {
   from command, sounds_like
+
+  // Identical sounds always collide at a distance of zero, wherever the word breaks fall.
+  claim if have_same_sounds(command, old sounds_like)
+      and (any application: Text { all_active(command, old sounds_like, application) }) {
+    result is some(collision) and collision.distance == 0
+  }
 
   var scope = command.command.scope
   for at, other in sounds_like {

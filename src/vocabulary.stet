@@ -1,9 +1,17 @@
 // Sorts the commands into those whose sounds are known and those that can't be checked.
 import ./commands { Command }
-import ./lattices { Lattice }
+import ./lattices { Lattice, is_way_to_say }
 import ./lexicon { Lexicon, Word }
+import ./sounds { Sound }
 
-pub data Spoken { command: Command, words: List<Word>, lattice: Lattice }
+pub type Spoken {
+  pub readonly command: Command,
+  pub readonly words: List<Word>,
+  pub readonly lattice: Lattice,
+}
+  claim every sounds: [Sound] {
+    if is_way_to_say(@words, sounds) { @lattice.has_path(sounds) }
+  }
 
 pub data Unchecked { command: Command, unknown_words: List<Text> }
 
