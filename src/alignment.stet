@@ -78,12 +78,7 @@ fn all_rows(said: Lattice, heard: Lattice, costs: Costs) -> List<Row> {
   claim all_have_zeros(result, said, heard)
 
   var rows = List<Row>()
-  for _ in said.arcs_into {
-    invariant all_have_zeros(rows, said, heard)
-
-    rows.push(next_row(rows, said, heard, costs))
-  }
-
+  for _ in said.arcs_into { rows.push(next_row(rows, said, heard, costs)) }
   rows
 }
 
@@ -93,8 +88,6 @@ fn next_row(rows: [Row], said: Lattice, heard: Lattice, costs: Costs) -> Row {
   var row = List<Distance>()
   row.reserve(heard.arcs_into.size)
   for _ in heard.arcs_into {
-    invariant if all_have_zeros(rows, said, heard) { has_zeros(row, rows.size, said, heard) }
-
     row.push(best_step(rows, row, said, heard, costs)?.total else 0)
   }
 

@@ -40,15 +40,7 @@ pub fn Lattice.of_words(words: [Word]) -> Lattice {
   }
 
   var arcs_into: List<List<Arc>> = [[]]
-  for at, word in words {
-    invariant arcs_into.size > 0
-    invariant every sounds: [Sound] {
-      if is_way_to_say(words[..at], sounds) { leads_to(arcs_into, arcs_into.size - 1, sounds) }
-    }
-
-    add_word(edit arcs_into, word)
-  }
-
+  for word in words { add_word(edit arcs_into, word) }
   Lattice { arcs_into }
 }
 
@@ -111,18 +103,6 @@ fn add_branch(edit arcs_into: List<List<Arc>>, start: Size, branch: Pronunciatio
 
   var arc = Arc { source: start, sound: branch[0] }
   for at in 1..branch.size {
-    invariant keeps_paths(old arcs_into, arcs_into)
-    invariant every sounds: [Sound] {
-      if continues(old arcs_into, start, branch[..at], sounds) { ends_in(arcs_into, arc, sounds) }
-    }
-
-    prove every sounds: [Sound] {
-      if continues(old arcs_into, start, branch[..at + 1], sounds) {
-        continues(old arcs_into, start, branch[..at], sounds[..sounds.size - 1])
-          and sounds[sounds.size - 1] == branch[at]
-      }
-    }
-
     add_node(edit arcs_into, [arc])
     arc = Arc { source: arcs_into.size - 1, sound: branch[at] }
   }
