@@ -18,3 +18,15 @@ SPEC.md is a brief. These are the readings that were chosen, for the owner to co
 6. The sounds that are printed are a real way to say the commands, and their costs add up to the distance.
 
 ## Other rules
+- A collision takes the rank of the worst command in it, since a mishearing can go either way.
+- Collisions that tie on rank and distance come in the order of their lines. Two single commands are reported once, with the earlier one first.
+- A phrase that's listed twice collides with itself at distance zero, if both lines are active in one application.
+- Half of a pair may be dropped altogether, so a command of one faint sound, such as "a", can turn up in many pairs.
+- A sound that ends one word and begins the next counts twice, as in "left tab".
+- Stress marks (a final 0, 1 or 2 on a sound) are ignored.
+- An unchecked command isn't compared at all, either alone or as half of a pair.
+- A phrase's words are split only at spaces, and punctuation is part of a word.
+- The first bad line stops the run, and nothing is reported. A cost for a sound against itself is a bad line, and so is a second, different cost for the same two sounds.
+- A sound that's in the costs but in no pronunciation gets a warning on standard error, and doesn't change the exit code.
+- The report's list of applications counts the commands that name each one, so that a misspelled name stands out.
+- In a pronunciation list, a line that begins with `;;;` is a comment, and a word that isn't UTF-8 is skipped.

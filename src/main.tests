@@ -174,3 +174,20 @@ test "a reader that goes away ends the tool with 141" with scenarios {
     expect process.wait_for_exit(1m) == 141
   })
 }
+
+const example_commands: [u8] = embed "../examples/commands.txt"
+const example_pronunciations: [u8] = embed "../examples/pronunciations.txt"
+const example_costs: [u8] = embed "../examples/costs.txt"
+const example_report: [u8] = embed "../examples/report.txt"
+
+test "the README's example" with scenarios {
+  files: [(Str, [u8])] = [
+    ("commands", example_commands),
+    ("words", example_pronunciations),
+    ("costs", example_costs),
+  ]
+  scenarios.run(main, autostart: false, files: files, () => {
+    expect run_command("{everything} -d 0.6")
+      == CommandResult { exit_code: 1, stdout: example_report.utf8_lossy() }
+  })
+}
