@@ -1,6 +1,6 @@
 #!/bin/sh
 # Runs the built program on a list as long as CMUdict, and on more commands than a large voice setup
-# has. Two collisions are planted among them.
+# has. Two collisions are planted among them. Set COMMANDS to try another number.
 set -eu
 
 awk -v count="${COMMANDS:-5000}" '
