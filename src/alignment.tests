@@ -1,14 +1,12 @@
 import ./lexicon { Pronunciation, Word }
-import ./model { Phone, Ways }
+import ./model { Phone, Phrase, Prices, Ways, sample_prices }
 import ./sounds { Alphabet }
 
-type ShortPhrase = List<Ways> where 1 <= it.size <= 3
-
 // Numbers the model's sounds from 1, as `sound_of` does.
-fn model_costs() -> Costs {
+fn costs_of(prices: Prices) -> Costs {
   var alphabet = Alphabet.new(), costs = Costs.new()
   for phone in Phone.all { expect alphabet.sound(phone.name) == sound_of(phone) }
-  for line in model.costs_file.lines() { costs.add_line(line, edit alphabet) }
+  for line in prices.file().lines() { costs.add_line(line, edit alphabet) }
   costs
 }
 
@@ -23,21 +21,23 @@ fn is_a_way_to_say(words: [Ways], sounds: [Sound]) -> Bool {
 }
 
 test "the distance is the least over all the ways to say both phrases" (
-  said: ShortPhrase,
-  heard: ShortPhrase,
+  said: Phrase,
+  heard: Phrase,
+  prices: Prices,
 ) {
-  expect distance(lattice_of(said), lattice_of(heard), model_costs()).units
-    == model.hundredths_between(said, heard)
+  expect distance(lattice_of(said), lattice_of(heard), costs_of(prices)).units
+    == model.hundredths_between(said, heard, prices)
 }
 
 test "an alignment has a way to say each phrase, and its costs add up to the distance" (
-  said: ShortPhrase,
-  heard: ShortPhrase,
+  said: Phrase,
+  heard: Phrase,
+  prices: Prices,
 ) {
-  columns = align(lattice_of(said), lattice_of(heard), model_costs())
+  columns = align(lattice_of(said), lattice_of(heard), costs_of(prices))
   expect is_a_way_to_say(said, columns.map(column => column.said))
   expect is_a_way_to_say(heard, columns.map(column => column.heard))
-  expect columns.sum(column => column.cost.units) == model.hundredths_between(said, heard)
+  expect columns.sum(column => column.cost.units) == model.hundredths_between(said, heard, prices)
 }
 
 // Each sound comes with whether a word begins there.
@@ -56,14 +56,15 @@ fn break_into_words(sounds: [(Phone, Bool)]) -> Lattice {
 
 test "the same sounds score zero, wherever the word breaks fall" (
   sounds: List<(Phone, Bool, Bool)>,
+  prices: Prices,
 ) {
   said = break_into_words(sounds.map(((phone, begins_word, _)) => (phone, begins_word)))
   heard = break_into_words(sounds.map(((phone, _, begins_word)) => (phone, begins_word)))
-  expect distance(said, heard, model_costs()) == 0
+  expect distance(said, heard, costs_of(prices)) == 0
 }
 
 test "a phrase with 2^60 pronunciations is compared without listing them" {
   either: Ways = [[:m, :t], [:t]]
   one: Ways = [[:n, :t]]
-  expect distance(lattice_of([either; 60]), lattice_of([one; 60]), model_costs()) == 18
+  expect distance(lattice_of([either; 60]), lattice_of([one; 60]), costs_of(sample_prices)) == 18
 }

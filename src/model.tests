@@ -5,24 +5,55 @@
 pub type Phone = m | n | t
 
 pub type Way = List<Phone> where 1 <= it.size <= 3
-pub type Ways = List<Way> where 1 <= it.size <= 2
+pub type Ways = List<Way> where 1 <= it.size <= 4
+
+// The model's time grows with the number of ways to say a phrase, so that's limited too.
+pub type Phrase = List<Ways> where 1 <= it.size <= 4 and way_count(it) <= 12
+
+// In hundredths.
+pub type Price = Int where 0 <= it <= 100
+
+// The price of confusing each two sounds, and of dropping or adding each one. It's none for a
+// mistake that the costs don't list.
+pub data Prices {
+  m_n: Price? = none,
+  m_t: Price? = none,
+  n_t: Price? = none,
+  m: Price? = none,
+  n: Price? = none,
+  t: Price? = none,
+}
 
 // These break the triangle inequality, as a user's costs may: adding an N and hearing it as an M
 // would be cheaper than adding the M.
-pub const costs_file = "M N 0.3\nT - 0.5\nN - 0.6"
+pub const sample_prices = Prices { m_n: 30, t: 50, n: 60 }
 
-// In hundredths. None stands for silence.
-table price(a: Phone?, b: Phone?) -> Int {
-  some(:m) | some(:m) => 0
-  some(:n) | some(:n) => 0
-  some(:t) | some(:t) => 0
-  some(:m) | some(:n) => 30
-  some(:n) | some(:m) => 30
-  some(:t) | none     => 50
-  none     | some(:t) => 50
-  some(:n) | none     => 60
-  none     | some(:n) => 60
-  _        | _        => 100
+pub fn Prices.file(self) -> Text {
+  lines = [("M N", @m_n), ("T M", @m_t), ("N T", @n_t), ("M -", @m), ("- N", @n), ("T -", @t)]
+  lines.filter_map(((sounds, price)) => "{sounds} {decimal(try price)}\n").join("")
+}
+
+pub fn decimal(hundredths: Int) -> Text { "{hundredths / 100}.{(hundredths % 100).zero_pad(2)}" }
+
+// None stands for silence.
+pub fn Prices.between(self, a: Phone?, b: Phone?) -> Int {
+  listed: Price? = match (a, b) {
+    (some(:m), some(:n)) | (some(:n), some(:m)) => @m_n
+    (some(:m), some(:t)) | (some(:t), some(:m)) => @m_t
+    (some(:n), some(:t)) | (some(:t), some(:n)) => @n_t
+    (some(:m), none) | (none, some(:m)) => @m
+    (some(:n), none) | (none, some(:n)) => @n
+    (some(:t), none) | (none, some(:t)) => @t
+    else => 0
+  }
+
+  listed else 100
+}
+
+pub fn way_count(words: [Ways]) -> Int {
+  var count = 1
+  for ways in words { count *= ways.size }
+  count
 }
 
 pub fn ways_to_say(words: [Ways]) -> List<List<Phone>> {
@@ -32,16 +63,22 @@ pub fn ways_to_say(words: [Ways]) -> List<List<Phone>> {
 }
 
 // The textbook's edit distance.
-fn edit_distance(a: [Phone], b: [Phone]) -> Int {
+fn edit_distance(a: [Phone], b: [Phone], prices: Prices) -> Int {
   var cells = List.filled(a.size + 1, List.filled(b.size + 1, 0))
   for i in 0..=a.size {
     for j in 0..=b.size {
       if i == 0 and j == 0 { continue }
       var least = Int.max_value()
-      if i > 0 { least = min(least, cells[i - 1][j] + price(a[i - 1], none)) }
-      if j > 0 { least = min(least, cells[i][j - 1] + price(none, b[j - 1])) }
+      if i > 0 {
+        least = min(least, cells[i - 1][j] + prices.between(a[i - 1], none))
+      }
+
+      if j > 0 {
+        least = min(least, cells[i][j - 1] + prices.between(none, b[j - 1]))
+      }
+
       if i > 0 and j > 0 {
-        least = min(least, cells[i - 1][j - 1] + price(a[i - 1], b[j - 1]))
+        least = min(least, cells[i - 1][j - 1] + prices.between(a[i - 1], b[j - 1]))
       }
 
       cells[i][j] = least
@@ -51,7 +88,8 @@ fn edit_distance(a: [Phone], b: [Phone]) -> Int {
   cells[a.size][b.size]
 }
 
-pub fn hundredths_between(said: [Ways], heard: [Ways]) -> Int {
-  ways_to_say(said).flat_map(a => ways_to_say(heard).map(b => edit_distance(a, b))).min()
+pub fn hundredths_between(said: [Ways], heard: [Ways], prices: Prices) -> Int {
+  heard_ways = ways_to_say(heard)
+  ways_to_say(said).flat_map(a => heard_ways.map(b => edit_distance(a, b, prices))).min()
     else panic("every word has a pronunciation")
 }

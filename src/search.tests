@@ -1,7 +1,7 @@
 import ./commands { Effect }
 import ./costs { Hundredths }
 import ./lexicon { Lexicon }
-import ./model { Ways }
+import ./model { Phrase, Prices, sample_prices }
 import ./sounds { Alphabet }
 import ./vocabulary
 
@@ -16,19 +16,18 @@ table Place  | written: Str    | applications: List<Application> {
   editor     | "editor"        | [:editor]
 }
 
-type ShortPhrase = List<Ways> where 1 <= it.size <= 2
-data Entry { words: ShortPhrase, place: Place, effect: Effect }
+data Entry { words: Phrase, place: Place, effect: Effect }
 type Entries = List<Entry> where it.size <= 6
-type Limit = Int where 0 <= it <= 150
+type Limit = Int where 0 <= it <= 300
 
 // A collision's rank, its distance in hundredths, and its commands' positions in the list.
 type Finding = (Int, Int, List<Int>)
 
 // Writes the entries out as the lines of the three files, and searches those.
-fn findings(entries: [Entry], limit: Limit) -> List<Finding> {
-  var alphabet = Alphabet.new(), prices = Costs.new(), words = Lexicon.new()
+fn findings(entries: [Entry], limit: Int, prices: Prices = sample_prices) -> List<Finding> {
+  var alphabet = Alphabet.new(), costs = Costs.new(), words = Lexicon.new()
   var listed = List<commands.Command>()
-  for line in model.costs_file.lines() { prices.add_line(line, edit alphabet) }
+  for line in prices.file().lines() { costs.add_line(line, edit alphabet) }
   for at, entry in entries {
     var phrase = ""
     for position, ways in entry.words {
@@ -44,20 +43,19 @@ fn findings(entries: [Entry], limit: Limit) -> List<Finding> {
   }
 
   spoken = vocabulary.pronounce(listed, words).spoken
-  find_collisions(spoken, prices, Distance(Hundredths.units(limit)))
+  find_collisions(spoken, costs, Distance(Hundredths.units(limit)))
     .map(collision => (Int(collision.damage()), collision.distance.units, collision.line_numbers()))
 }
 
 // The first of `positions` is compared with the rest.
-fn model_finding(entries: [Entry], positions: List<Int>, limit: Limit) -> Finding? {
+fn model_finding(entries: [Entry], positions: List<Int>, prices: Prices) -> Finding? {
   involved = positions.map(at => entries[at])
   if not Application.all.any(one => involved.all(entry => entry.place.applications.has(one))) {
     return none
   }
 
   rest = involved[1..].flat_map(entry => entry.words)
-  distance = model.hundredths_between(involved[0].words, rest)
-  if distance > limit { return none }
+  distance = model.hundredths_between(involved[0].words, rest, prices)
   effects = involved.map(entry => entry.effect)
   rank = if effects.has(:deletes) or effects.has(:sends) {
     0
@@ -70,7 +68,8 @@ fn model_finding(entries: [Entry], positions: List<Int>, limit: Limit) -> Findin
   (rank, distance, positions)
 }
 
-fn model_findings(entries: [Entry], limit: Limit) -> List<Finding> {
+// Every group of commands that are active together, however far apart they are.
+fn model_findings(entries: [Entry], prices: Prices) -> List<Finding> {
   var groups = List<List<Int>>()
   for a in 0..entries.size {
     for b in a + 1..entries.size { groups.push([a, b]) }
@@ -81,11 +80,40 @@ fn model_findings(entries: [Entry], limit: Limit) -> List<Finding> {
     }
   }
 
-  groups.filter_map(positions => model_finding(entries, positions, limit)).sorted()
+  groups.filter_map(positions => model_finding(entries, positions, prices)).sorted()
 }
 
-test "finds and ranks just what trying every combination does" (entries: Entries, limit: Limit) {
-  expect findings(entries, limit) == model_findings(entries, limit)
+test "finds and ranks just what trying every combination does" (
+  entries: Entries,
+  limit: Limit,
+  prices: Prices,
+) {
+  set_time_limit(120s)
+  expected = model_findings(entries, prices)
+  expect findings(entries, limit, prices) == expected.filter(finding => finding.1 <= limit)
+}
+
+// The search gives up on a phrase as soon as it can, so it's likeliest to miss a collision that's
+// just at the limit. Generated limits seldom land there.
+test "finds each collision at its own distance, and not a hundredth below" (
+  entries: [Entry; 3],
+  prices: Prices,
+) {
+  set_time_limit(120s)
+  expected = model_findings(entries, prices)
+  for limit in Set.of(expected.flat_map(finding => [finding.1, max(finding.1 - 1, 0)])) {
+    expect findings(entries, limit, prices) == expected.filter(finding => finding.1 <= limit)
+  }
+}
+
+test "a mistake that costs nothing doesn't hide a collision, even at a limit of zero" {
+  entries = [
+    Entry { words: [[[:m]], [[:m]]], place: :anywhere, effect: :harmless },
+    Entry { words: [[[:t, :t]], [[:t]], [[:n]]], place: :anywhere, effect: :harmless },
+    Entry { words: [[[:t]]], place: :anywhere, effect: :harmless },
+  ]
+  expect findings(entries, 0, Prices { m_n: 0, t: 0 }) == [(2, 0, [0, 1, 1])]
+  expect findings(entries, 0, Prices { m_n: 0, m: 0, t: 0 }).has((2, 0, [0, 2]))
 }
 
 test "a distant collision that could delete or send comes before an exact harmless one" {
