@@ -1,5 +1,6 @@
 // A slow and obvious model of how phrases sound, for other tests to compare with. It lists every
 // way to say a phrase, and calls none of the program's code.
+import random { Rng }
 
 // With only three sounds, generated phrases often sound alike.
 pub type Phone = m | n | t
@@ -50,7 +51,35 @@ pub fn Prices.between(self, a: Phone?, b: Phone?) -> Int {
   listed else 100
 }
 
-pub fn way_count(words: [Ways]) -> Int {
+// Generated phrases lean so far toward small ones that hardly any has both many words and many
+// pronunciations. These have each size about as often.
+pub fn draw_phrase(edit rng: Rng) -> Phrase {
+  size = 1 + rng.below(4)
+  loop {
+    words =
+      List.filled_by(size, _ => Ways(List.filled_by(1 + rng.below(4), _ => draw_way(edit rng))))
+    if Phrase.of(words) is some(phrase) { return phrase }
+  }
+}
+
+fn draw_way(edit rng: Rng) -> Way {
+  List.filled_by(1 + rng.below(3), _ => Phone.all[rng.below(Phone.all.size)])
+}
+
+pub fn draw_prices(edit rng: Rng) -> Prices {
+  drawn = List.filled_by(6, _ => draw_price(edit rng))
+  Prices { m_n: drawn[0], m_t: drawn[1], n_t: drawn[2], m: drawn[3], n: drawn[4], t: drawn[5] }
+}
+
+fn draw_price(edit rng: Rng) -> Price? {
+  match rng.below(6) {
+    0 => 0
+    1 | 2 => none
+    else => Price(rng.below(101))
+  }
+}
+
+fn way_count(words: [Ways]) -> Int {
   var count = 1
   for ways in words { count *= ways.size }
   count

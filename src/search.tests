@@ -1,3 +1,4 @@
+import random
 import ./commands { Effect }
 import ./costs { Hundredths }
 import ./lexicon { Lexicon }
@@ -95,15 +96,29 @@ test "finds and ranks just what trying every combination does" (
 
 // The search gives up on a phrase as soon as it can, so it's likeliest to miss a collision that's
 // just at the limit. Generated limits seldom land there.
+fn expect_each_at_its_distance(entries: [Entry], prices: Prices) {
+  expected = model_findings(entries, prices)
+  for limit in Set.of(expected.flat_map(finding => [finding.1, max(finding.1 - 1, 0)])) {
+    expect findings(entries, limit, prices) == expected.filter(finding => finding.1 <= limit)
+  }
+}
+
 test "finds each collision at its own distance, and not a hundredth below" (
   entries: [Entry; 3],
   prices: Prices,
 ) {
   set_time_limit(120s)
-  expected = model_findings(entries, prices)
-  for limit in Set.of(expected.flat_map(finding => [finding.1, max(finding.1 - 1, 0)])) {
-    expect findings(entries, limit, prices) == expected.filter(finding => finding.1 <= limit)
-  }
+  expect_each_at_its_distance(entries, prices)
+}
+
+test "finds each collision among long phrases that have many pronunciations" (seed: u64) {
+  set_time_limit(120s)
+  var rng = random.new(seed)
+  entries = List.filled_by(3, _ => {
+    Entry { words: model.draw_phrase(edit rng), place: :anywhere, effect: :harmless }
+  })
+
+  expect_each_at_its_distance(entries, model.draw_prices(edit rng))
 }
 
 test "a mistake that costs nothing doesn't hide a collision, even at a limit of zero" {
