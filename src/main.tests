@@ -1,5 +1,8 @@
 // These tests run the real main on a simulated machine.
+import random { Rng }
 import server/scenarios { CommandResult, run_command, start_command, write_file }
+import ./commands { Effect }
+import ./model { Entry, Finding, Phone, Place, Prices, Ways }
 
 const pronunciations = """
   ;;; a sample
@@ -189,5 +192,165 @@ test "the README's example" with scenarios {
   scenarios.run(main, autostart: false, files: files, () => {
     expect run_command("{everything} -d 0.6")
       == CommandResult { exit_code: 1, stdout: example_report.utf8_lossy() }
+  })
+}
+
+// A drawn set of input files. Word n is spelled "wn", and those from `words.size` on aren't listed.
+// A command's line number is one more than its position.
+data World { words: List<Ways>, lines: List<Line>, prices: Prices, limit: Int }
+data Line { phrase: List<Size>, place: Place, effect: Effect }
+
+fn draw_world(edit rng: Rng) -> World {
+  words =
+    List.filled_by(7, _ => Ways(List.filled_by(1 + rng.below(2), _ => model.draw_way(edit rng))))
+  unlisted_count = rng.below(4)
+  lines = List.filled_by(rng.below(9), _ => Line {
+    phrase: List.filled_by(1 + rng.below(3), _ => Size(rng.below(words.size + unlisted_count))),
+    place: Place.all[rng.below(Place.all.size)],
+    effect: if rng.below(2) == 0 { :harmless } else { Effect.all[rng.below(Effect.all.size)] },
+  })
+
+  World { words, lines, prices: model.draw_prices(edit rng), limit: rng.below(151) }
+}
+
+fn Line.spelling(self) -> Text { @phrase.map(word => "w{word}").join(" ") }
+
+fn World.commands_file(self) -> Text {
+  @lines.map(line => "{line.spelling()} | {line.place.written} | {line.effect.name}\n").join("")
+}
+
+fn World.words_file(self) -> Text {
+  var file = "unused M N T\n"  // With this, no sound in the costs gets a warning.
+  for number, ways in @words {
+    for way in ways {
+      file.add("W{number} {way.map(phone => phone.name).join(" ")}\n")
+    }
+  }
+
+  file
+}
+
+fn World.is_checked(self, at: Int) -> Bool { @lines[at].phrase.all(word => word < @words.size) }
+
+fn World.words_of(self, positions: [Int]) -> List<Ways> {
+  positions.flat_map(at => @lines[at].phrase.map(word => @words[word]))
+}
+
+fn World.findings(self) -> List<Finding> {
+  checked = List.filled_by(@lines.size, at => at).filter(at => @is_checked(at))
+  entries = checked.map(at => {
+    Entry { words: @words_of([at]), place: @lines[at].place, effect: @lines[at].effect }
+  })
+
+  model.findings(entries, @prices)
+    .filter(finding => finding.1 <= @limit)
+    .map(((rank, distance, positions)) => (rank, distance, positions.map(at => checked[at])))
+}
+
+fn World.label(self, at: Int) -> Text { "line {at + 1}, {@lines[at].effect.name}" }
+
+fn World.title(self, finding: Finding) -> Text {
+  involved = finding.2.map(at => @lines[at])
+  phrases = involved.map(line => "\"{line.spelling()}\"")
+  common =
+    model.Application.all.filter(one => involved.all(line => line.place.applications.has(one)))
+  place = if involved.all(line => line.place == :anywhere) {
+    "everywhere"
+  } else {
+    "in {common.map(one => one.name).join(" and ")}"
+  }
+
+  "{phrases[0]} sounds like {phrases[1..].join(" + ")} {place}, at distance {model.decimal(finding.1)}"
+}
+
+// Reads the sounds of the commands at `positions` from their row of the report.
+fn World.read_sounds(self, row: Str, positions: [Int]) -> List<Phone?> {
+  label = "   {positions.map(at => @label(at)).join(" + ")}  "
+  expect row.starts_with(label)
+  names = row[label.size..].words().list()
+  expect names.all(name => ["M", "N", "T", "-"].has(name))
+  sounds = names.map(name => Phone.from_name(name.lower_ascii()))
+  expect model.ways_to_say(@words_of(positions)).has(sounds.filter_map(sound => sound))
+  sounds
+}
+
+// Two alignments may tie, so this accepts any that's real and adds up to the distance.
+fn World.expect_alignment(self, rows: [Str], finding: Finding) {
+  said = @read_sounds(rows[0], finding.2[..1])
+  heard = @read_sounds(rows[1], finding.2[1..])
+  expect said.size == heard.size
+  var paid = List<Int>()
+  for at, sound in said {
+    expect sound is not none or heard[at] is not none
+    if sound != heard[at] { paid.push(@prices.between(sound, heard[at])) }
+  }
+
+  expect paid.sum() == finding.1
+  cells = paid.map(price => model.decimal(price).without_trailing_zeros())
+  expect rows[2..].map(row => row.words().list().join(" "))
+    == if paid.is_empty() { [] } else { ["cost {cells.join(" ")}"] }
+}
+
+fn World.unchecked_paragraph(self) -> Text {
+  var lines = List<Text>()
+  for word in Set.of(@lines.flat_map(line => line.phrase).filter(word => word >= @words.size)) {
+    lines.push("\"w{word}\" has no pronunciation, in:")
+    for at, line in @lines {
+      if line.phrase.has(word) { lines.push("   \"{line.spelling()}\" ({@label(at)})") }
+    }
+  }
+
+  lines.join("\n")
+}
+
+fn World.last_paragraph(self, collision_count: Int, unchecked_count: Int) -> Text {
+  counts = model.Application.all.filter_map(one => {
+    count = @lines.count(line => line.place != :anywhere and line.place.applications.has(one))
+    if count > 0 { "{one.name} ({count})" } else { none }
+  })
+
+  applications = if counts.is_empty() { "" } else { "Applications: {counts.join(", ")}\n" }
+  found = collision_count.with_noun("collision", "collisions")
+  checked = (@lines.size - unchecked_count).with_noun("checked command", "checked commands")
+  "{applications}{found} among {checked}, with {unchecked_count} unchecked.\n"
+}
+
+fn World.expect_report(self, outcome: CommandResult) {
+  findings = @findings()
+  paragraphs = outcome.stdout.split_text("\n\n").list()
+  var next = 0, number = 0
+  for rank, heading in ["COULD DELETE OR SEND SOMETHING", "COULD EDIT SOMETHING", "HARMLESS"] {
+    section = findings.filter(finding => finding.0 == rank)
+    if section.is_empty() { continue }
+    expect paragraphs[next] == heading
+    next += 1
+    for finding in section {
+      number += 1
+      rows = paragraphs[next].lines()
+      expect rows[0] == "{number}. {@title(finding)}"
+      @expect_alignment(rows[1..], finding)
+      next += 1
+    }
+  }
+
+  unchecked_count = @lines.count(line => line.phrase.any(word => word >= @words.size))
+  var ending: List<Text> = [@last_paragraph(findings.size, unchecked_count)]
+  if unchecked_count > 0 { ending = ["UNCHECKED", @unchecked_paragraph()] + ending }
+  expect paragraphs[next..].join("\n\n") == ending.join("\n\n")
+  expect outcome.exit_code == if findings.is_empty() and unchecked_count == 0 { 0 } else { 1 }
+  expect outcome.stderr == ""
+}
+
+test "every line of the report agrees with the model" (seed: u64) with scenarios {
+  set_time_limit(120s)
+  var rng = random.new(seed)
+  world = draw_world(edit rng)
+  files: [(Str, [u8])] = [
+    ("commands", world.commands_file()),
+    ("words", world.words_file()),
+    ("costs", world.prices.file()),
+  ]
+  scenarios.run(main, autostart: false, files: files, () => {
+    world.expect_report(run_command("{everything} -d {model.decimal(world.limit)}"))
   })
 }

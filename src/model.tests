@@ -1,6 +1,7 @@
-// A slow and obvious model of how phrases sound, for other tests to compare with. It lists every
-// way to say a phrase, and calls none of the program's code.
+// A slow and obvious model of how phrases sound and collide, for other tests to compare with. It
+// lists every way to say a phrase, and calls none of the program's code.
 import random { Rng }
+import ./commands { Effect }
 
 // With only three sounds, generated phrases often sound alike.
 pub type Phone = m | n | t
@@ -62,7 +63,7 @@ pub fn draw_phrase(edit rng: Rng) -> Phrase {
   }
 }
 
-fn draw_way(edit rng: Rng) -> Way {
+pub fn draw_way(edit rng: Rng) -> Way {
   List.filled_by(1 + rng.below(3), _ => Phone.all[rng.below(Phone.all.size)])
 }
 
@@ -121,4 +122,56 @@ pub fn hundredths_between(said: [Ways], heard: [Ways], prices: Prices) -> Int {
   heard_ways = ways_to_say(heard)
   ways_to_say(said).flat_map(a => heard_ways.map(b => edit_distance(a, b, prices))).min()
     else panic("every word has a pronunciation")
+}
+
+pub type Application = editor | mail | shell
+
+// Any two of the lists share an application, but the three together don't.
+pub table Place | written: Str    | applications: List<Application> {
+  anywhere      | "*"             | [:editor, :mail, :shell]
+  not_shell     | "editor, mail"  | [:editor, :mail]
+  not_mail      | "shell, editor" | [:editor, :shell]
+  not_editor    | "mail, shell"   | [:mail, :shell]
+  editor        | "editor"        | [:editor]
+}
+
+pub data Entry { words: Phrase, place: Place, effect: Effect }
+
+// A collision's rank, its distance in hundredths, and its commands' positions in the list.
+pub type Finding = (Int, Int, List<Int>)
+
+// The first of `positions` is compared with the rest.
+fn finding(entries: [Entry], positions: List<Int>, prices: Prices) -> Finding? {
+  involved = positions.map(at => entries[at])
+  if not Application.all.any(one => involved.all(entry => entry.place.applications.has(one))) {
+    return none
+  }
+
+  rest = involved[1..].flat_map(entry => entry.words)
+  distance = hundredths_between(involved[0].words, rest, prices)
+  effects = involved.map(entry => entry.effect)
+  rank = if effects.has(:deletes) or effects.has(:sends) {
+    0
+  } else if effects.has(:edits) {
+    1
+  } else {
+    2
+  }
+
+  (rank, distance, positions)
+}
+
+// Every group of commands that are active together, however far apart they are.
+pub fn findings(entries: [Entry], prices: Prices) -> List<Finding> {
+  var groups = List<List<Int>>()
+  for a in 0..entries.size {
+    for b in a + 1..entries.size { groups.push([a, b]) }
+    for b in 0..entries.size {
+      for c in 0..entries.size {
+        if b != a and c != a { groups.push([a, b, c]) }
+      }
+    }
+  }
+
+  groups.filter_map(positions => finding(entries, positions, prices)).sorted()
 }

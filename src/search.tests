@@ -1,28 +1,13 @@
 import random
-import ./commands { Effect }
+import ./commands
 import ./costs { Hundredths }
 import ./lexicon { Lexicon }
-import ./model { Phrase, Prices, sample_prices }
+import ./model { Entry, Finding, Prices, sample_prices }
 import ./sounds { Alphabet }
 import ./vocabulary
 
-type Application = editor | mail | shell
-
-// Any two of the lists share an application, but the three together don't.
-table Place  | written: Str    | applications: List<Application> {
-  anywhere   | "*"             | [:editor, :mail, :shell]
-  not_shell  | "editor, mail"  | [:editor, :mail]
-  not_mail   | "shell, editor" | [:editor, :shell]
-  not_editor | "mail, shell"   | [:mail, :shell]
-  editor     | "editor"        | [:editor]
-}
-
-data Entry { words: Phrase, place: Place, effect: Effect }
 type Entries = List<Entry> where it.size <= 6
 type Limit = Int where 0 <= it <= 300
-
-// A collision's rank, its distance in hundredths, and its commands' positions in the list.
-type Finding = (Int, Int, List<Int>)
 
 // Writes the entries out as the lines of the three files, and searches those.
 fn findings(entries: [Entry], limit: Int, prices: Prices = sample_prices) -> List<Finding> {
@@ -48,56 +33,20 @@ fn findings(entries: [Entry], limit: Int, prices: Prices = sample_prices) -> Lis
     .map(collision => (Int(collision.damage()), collision.distance.units, collision.line_numbers()))
 }
 
-// The first of `positions` is compared with the rest.
-fn model_finding(entries: [Entry], positions: List<Int>, prices: Prices) -> Finding? {
-  involved = positions.map(at => entries[at])
-  if not Application.all.any(one => involved.all(entry => entry.place.applications.has(one))) {
-    return none
-  }
-
-  rest = involved[1..].flat_map(entry => entry.words)
-  distance = model.hundredths_between(involved[0].words, rest, prices)
-  effects = involved.map(entry => entry.effect)
-  rank = if effects.has(:deletes) or effects.has(:sends) {
-    0
-  } else if effects.has(:edits) {
-    1
-  } else {
-    2
-  }
-
-  (rank, distance, positions)
-}
-
-// Every group of commands that are active together, however far apart they are.
-fn model_findings(entries: [Entry], prices: Prices) -> List<Finding> {
-  var groups = List<List<Int>>()
-  for a in 0..entries.size {
-    for b in a + 1..entries.size { groups.push([a, b]) }
-    for b in 0..entries.size {
-      for c in 0..entries.size {
-        if b != a and c != a { groups.push([a, b, c]) }
-      }
-    }
-  }
-
-  groups.filter_map(positions => model_finding(entries, positions, prices)).sorted()
-}
-
 test "finds and ranks just what trying every combination does" (
   entries: Entries,
   limit: Limit,
   prices: Prices,
 ) {
   set_time_limit(120s)
-  expected = model_findings(entries, prices)
+  expected = model.findings(entries, prices)
   expect findings(entries, limit, prices) == expected.filter(finding => finding.1 <= limit)
 }
 
 // The search gives up on a phrase as soon as it can, so it's likeliest to miss a collision that's
 // just at the limit. Generated limits seldom land there.
 fn expect_each_at_its_distance(entries: [Entry], prices: Prices) {
-  expected = model_findings(entries, prices)
+  expected = model.findings(entries, prices)
   for limit in Set.of(expected.flat_map(finding => [finding.1, max(finding.1 - 1, 0)])) {
     expect findings(entries, limit, prices) == expected.filter(finding => finding.1 <= limit)
   }
