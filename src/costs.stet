@@ -22,8 +22,14 @@ pub table Problem | message: LogLine {
   contradiction   | "an earlier line gives these sounds a different cost"
 }
 
-// `listed[a][b]` is the cost of hearing a as b. A row ends at the last sound that has a cost in it.
-pub type Costs { listed: List<List<Cost?>> = [] }
+// `rows[a][b]` is the cost of hearing a as b. A row ends at the last sound that has a cost in it.
+type Rows = List<List<Cost?>>
+
+pub type Costs { listed: Rows = [] }
+  // A mistake costs the same in both directions, so two commands only have to be compared once.
+  claim every a: Sound {
+    every b: Sound { listed_cost(@listed, a, b) == listed_cost(@listed, b, a) }
+  }
 
 pub fn Costs.new() -> Costs { Costs {} }
 
@@ -31,7 +37,7 @@ pub fn Costs.new() -> Costs { Costs {} }
 pub fn Costs.between(self, said: Sound, heard: Sound) -> Cost {
   claim if said == heard { result == 0 }
 
-  if said == heard { 0 } else { @listed_cost(said, heard) else unrelated }
+  if said == heard { 0 } else { listed_cost(@listed, said, heard) else unrelated }
 }
 
 // Reads a line such as "M N 0.3", or "T - 0.5" for a sound that's easily dropped or added.
@@ -44,20 +50,27 @@ pub fn Costs.add_line(edit self, line: [u8], edit alphabet: Alphabet) {
   a = alphabet.sound(first)
   b = alphabet.sound(second)
   if a == b { fail Problem.same_sound }
-  if @listed_cost(a, b) is some(earlier) and earlier != cost { fail Problem.contradiction }
-  @list(a, b, cost)
-  @list(b, a, cost)
+  if listed_cost(@listed, a, b) is some(earlier) and earlier != cost { fail Problem.contradiction }
+  list(edit @listed, a, b, cost)
+  list(edit @listed, b, a, cost)
 }
 
 fn parse_cost(text: Str) -> Cost? { Cost.of(try Hundredths.read(text)) }
 
-fn Costs.listed_cost(self, said: Sound, heard: Sound) -> Cost? {
-  row = try @listed.get(said)
+fn listed_cost(rows: Rows, said: Sound, heard: Sound) -> Cost? {
+  row = try rows.get(said)
   try row.get(heard)
 }
 
-fn Costs.list(edit self, said: Sound, heard: Sound, cost: Cost) {
-  @listed.grow_to(said + 1, [])
-  @listed[said].grow_to(heard + 1, none)
-  @listed[said][heard] = cost
+fn list(edit rows: Rows, said: Sound, heard: Sound, cost: Cost) {
+  claim every a: Sound {
+    every b: Sound {
+      listed_cost(rows, a, b)
+        == if a == said and b == heard { some(cost) } else { listed_cost(old rows, a, b) }
+    }
+  }
+
+  rows.grow_to(said + 1, [])
+  rows[said].grow_to(heard + 1, none)
+  rows[said][heard] = cost
 }

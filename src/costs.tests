@@ -23,4 +23,6 @@ test "a line that can't be a cost is refused" {
   expect cost_in("M N {each("-0.1", "1.01", "0.333", "low")}", "M", "N") fails :bad_cost
   expect cost_in(each("M m 0.3", "AH0 AH1 0.3", "- - 0.3"), "M", "N") fails :same_sound
   expect cost_in("M N 0.3\nN M 0.4", "M", "N") fails :contradiction
+  var alphabet = Alphabet.new(), costs = Costs.new()
+  expect costs.add_line(concat(["M ", [0xff], " 0.3"]), edit alphabet) fails :not_utf8
 }
