@@ -1,13 +1,20 @@
 // Every way to say a phrase, as a graph whose size is the sum of its words' pronunciations. A list
 // of the ways would be as large as their product.
 import ./lexicon { Pronunciation, Word }
-import ./sounds { Sound }
+import ./sounds { Sound, silence }
 
 pub data Arc { source: Size, sound: Sound }
 
 // Each path from the first node to the last is one way to say the phrase. Arcs only lead forward.
 // Nothing marks where a word ends, so word breaks can't affect a comparison.
 pub type Lattice { pub readonly arcs_into: List<List<Arc>> } where arcs_into.size > 0
+  claim is_well_formed(@arcs_into)
+
+spec fn is_well_formed(arcs_into: [List<Arc>]) -> Bool {
+  every node, arcs in arcs_into {
+    every arc in arcs { arc.source < node and arc.sound != silence }
+  }
+}
 
 // `sounds` is one pronunciation of each word in turn, with nothing between them.
 pub spec fn is_way_to_say(words: [Word], sounds: [Sound]) -> Bool {
@@ -35,12 +42,18 @@ pub spec fn Lattice.has_path(self, sounds: [Sound]) -> Bool {
 }
 
 pub fn Lattice.of_words(words: [Word]) -> Lattice {
-  claim every sounds: [Sound] {
-    if is_way_to_say(words, sounds) { result.has_path(sounds) }
-  }
+  claim every sounds: [Sound] { result.has_path(sounds) == is_way_to_say(words, sounds) }
 
   var arcs_into: List<List<Arc>> = [[]]
-  for word in words { add_word(edit arcs_into, word) }
+  for at, word in words {
+    invariant arcs_into.size > 0 and is_well_formed(arcs_into)
+    invariant every sounds: [Sound] {
+      leads_to(arcs_into, arcs_into.size - 1, sounds) == is_way_to_say(words[..at], sounds)
+    }
+
+    add_word(edit arcs_into, word)
+  }
+
   Lattice { arcs_into }
 }
 
@@ -67,12 +80,11 @@ pub fn Lattice.reversed(self) -> Lattice {
 // A word's pronunciations branch from the last node, and meet again at a new last node.
 fn add_word(edit arcs_into: List<List<Arc>>, word: Word) {
   require arcs_into.size > 0
-  claim arcs_into.size > 0
+  proved require is_well_formed(arcs_into)
+  claim arcs_into.size > 0 and is_well_formed(arcs_into)
   claim every sounds: [Sound] {
-    every pronunciation in word {
-      if continues(old arcs_into, (old arcs_into).size - 1, pronunciation, sounds) {
-        leads_to(arcs_into, arcs_into.size - 1, sounds)
-      }
+    leads_to(arcs_into, arcs_into.size - 1, sounds) == any pronunciation in word {
+      continues(old arcs_into, (old arcs_into).size - 1, pronunciation, sounds)
     }
   }
 
@@ -80,11 +92,12 @@ fn add_word(edit arcs_into: List<List<Arc>>, word: Word) {
   var endings = List<Arc>()
   for at, pronunciation in word {
     invariant endings.size == at and keeps_paths(old arcs_into, arcs_into)
+    invariant is_well_formed(arcs_into)
+    invariant every arc in endings { arc.source < arcs_into.size and arc.sound != silence }
     invariant every done in 0..at {
       every sounds: [Sound] {
-        if continues(old arcs_into, start, word[done], sounds) {
-          ends_in(arcs_into, endings[done], sounds)
-        }
+        ends_in(arcs_into, endings[done], sounds)
+          == continues(old arcs_into, start, word[done], sounds)
       }
     }
 
@@ -96,13 +109,21 @@ fn add_word(edit arcs_into: List<List<Arc>>, word: Word) {
 
 // Adds a node for each sound but the last, and returns the last one's arc.
 fn add_branch(edit arcs_into: List<List<Arc>>, start: Size, branch: Pronunciation) -> Arc {
-  claim keeps_paths(old arcs_into, arcs_into)
+  proved require is_well_formed(arcs_into), start < arcs_into.size
+  claim is_well_formed(arcs_into) and keeps_paths(old arcs_into, arcs_into)
+  claim result.source < arcs_into.size and result.sound != silence
   claim every sounds: [Sound] {
-    if continues(old arcs_into, start, branch, sounds) { ends_in(arcs_into, result, sounds) }
+    ends_in(arcs_into, result, sounds) == continues(old arcs_into, start, branch, sounds)
   }
 
   var arc = Arc { source: start, sound: branch[0] }
   for at in 1..branch.size {
+    invariant is_well_formed(arcs_into) and keeps_paths(old arcs_into, arcs_into)
+    invariant arc.source < arcs_into.size and arc.sound != silence
+    invariant every sounds: [Sound] {
+      ends_in(arcs_into, arc, sounds) == continues(old arcs_into, start, branch[..at], sounds)
+    }
+
     add_node(edit arcs_into, [arc])
     arc = Arc { source: arcs_into.size - 1, sound: branch[at] }
   }
@@ -111,17 +132,19 @@ fn add_branch(edit arcs_into: List<List<Arc>>, start: Size, branch: Pronunciatio
 }
 
 fn add_node(edit arcs_into: List<List<Arc>>, take arcs: List<Arc>) {
-  claim arcs_into.size > 0 and keeps_paths(old arcs_into, arcs_into)
+  proved require is_well_formed(arcs_into), arcs.size > 0
+  proved require every arc in arcs { arc.source < arcs_into.size and arc.sound != silence }
+  claim arcs_into.size == (old arcs_into).size + 1
+  claim is_well_formed(arcs_into) and keeps_paths(old arcs_into, arcs_into)
   claim every sounds: [Sound] {
-    every arc in old arcs {
-      if ends_in(old arcs_into, arc, sounds) { leads_to(arcs_into, arcs_into.size - 1, sounds) }
-    }
+    leads_to(arcs_into, arcs_into.size - 1, sounds)
+      == any arc in old arcs { ends_in(old arcs_into, arc, sounds) }
   }
 
   arcs_into.push(arcs)
-  prove every node: Int {
+  prove every node in 0..arcs_into.size - 1 {
     every sounds: [Sound] {
-      if leads_to(old arcs_into, node, sounds) { leads_to(arcs_into, node, sounds) }
+      leads_to(arcs_into, node, sounds) == leads_to(old arcs_into, node, sounds)
     }
   } by {
     path_survives(old arcs_into, arcs_into, node, sounds)
@@ -138,23 +161,25 @@ spec fn ends_in(arcs_into: [List<Arc>], arc: Arc, sounds: [Sound]) -> Bool {
   sounds.last() == arc.sound and leads_to(arcs_into, arc.source, sounds[..sounds.size - 1])
 }
 
+// The earlier nodes neither lose nor gain a path.
 spec fn keeps_paths(earlier: [List<Arc>], later: [List<Arc>]) -> Bool {
-  every node: Int {
+  earlier.size <= later.size and every node in 0..earlier.size {
     every sounds: [Sound] {
-      if leads_to(earlier, node, sounds) { leads_to(later, node, sounds) }
+      leads_to(later, node, sounds) == leads_to(earlier, node, sounds)
     }
   }
 }
 
 proof fn path_survives(earlier: [List<Arc>], later: [List<Arc>], node: Int, sounds: [Sound]) {
   require earlier.size <= later.size, every at, arcs in earlier { later[at] == arcs }
-  claim if leads_to(earlier, node, sounds) { leads_to(later, node, sounds) }
+  require is_well_formed(earlier), 0 <= node < earlier.size
+  claim leads_to(later, node, sounds) == leads_to(earlier, node, sounds)
   decreases sounds.size
 
-  if sounds.size > 0 and 0 <= node < earlier.size {
+  if sounds.size > 0 {
     shorter = sounds[..sounds.size - 1]
     prove every arc in earlier[node] {
-      if leads_to(earlier, arc.source, shorter) { leads_to(later, arc.source, shorter) }
+      leads_to(later, arc.source, shorter) == leads_to(earlier, arc.source, shorter)
     } by {
       path_survives(earlier, later, arc.source, shorter)
     }

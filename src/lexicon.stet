@@ -3,7 +3,7 @@ import unicode
 import ./comments
 import ./sounds { Alphabet, Sound, silence }
 
-pub type Pronunciation = List<Sound> where it.size > 0
+pub type Pronunciation = List<Sound> where it.size > 0 and not it.has(silence)
 
 // All the ways to say one word.
 pub type Word = List<Pronunciation> where it.size > 0

@@ -9,9 +9,7 @@ pub type Spoken {
   pub readonly words: List<Word>,
   pub readonly lattice: Lattice,
 }
-  claim every sounds: [Sound] {
-    if is_way_to_say(@words, sounds) { @lattice.has_path(sounds) }
-  }
+  claim every sounds: [Sound] { @lattice.has_path(sounds) == is_way_to_say(@words, sounds) }
 
 pub data Unchecked { command: Command, unknown_words: List<Text> }
 
