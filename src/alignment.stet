@@ -1,6 +1,9 @@
 // The cheapest way to hear one phrase as another: a weighted edit distance between two lattices.
+part proofs/alignment
+
 import ./costs { Cost, Costs, Distance }
-import ./lattices { Arc, Lattice, leads_to }
+import ./lattices { Arc, Lattice, is_connected, leads_to }
+import ./mistakes { but_last, edit_distance, price }
 import ./sounds { Sound, silence }
 
 // One position in an alignment. If a sound is dropped or added, the other side has silence.
@@ -17,6 +20,28 @@ type Step { said: Arc, heard: Arc, total: Distance }
 pub fn distance(said: Lattice, heard: Lattice, costs: Costs) -> Distance {
   claim every sounds: [Sound] {
     if said.has_path(sounds) and heard.has_path(sounds) { result == 0 }
+  } by {
+    mistakes.same_sounds_cost_nothing(sounds, costs)
+  }
+
+  // No two ways to say them are closer than this.
+  claim every ours: [Sound] {
+    every theirs: [Sound] {
+      if said.has_path(ours) and heard.has_path(theirs) {
+        result.units <= edit_distance(ours, theirs, costs)
+      }
+    }
+  }
+
+  // And some two are just this far apart.
+  claim if is_connected(said.arcs_into) and is_connected(heard.arcs_into) {
+    any ours: [Sound] {
+      any theirs: [Sound] {
+        said.has_path(ours)
+          and heard.has_path(theirs)
+          and result.units == edit_distance(ours, theirs, costs)
+      }
+    }
   }
 
   all_rows(said, heard, costs)[said.last_node()][heard.last_node()]
@@ -59,23 +84,8 @@ pub fn align(said: Lattice, heard: Lattice, costs: Costs) -> List<Column> {
   columns
 }
 
-// Row i has a zero at each node that the same sounds lead to in both phrases.
-spec fn has_zeros(row: [Distance], i: Int, said: Lattice, heard: Lattice) -> Bool {
-  every j in 0..row.size {
-    every sounds: [Sound] {
-      if leads_to(said.arcs_into, i, sounds) and leads_to(heard.arcs_into, j, sounds) {
-        row[j] == 0
-      }
-    }
-  }
-}
-
-spec fn all_have_zeros(rows: [Row], said: Lattice, heard: Lattice) -> Bool {
-  every i in 0..rows.size { has_zeros(rows[i], i, said, heard) }
-}
-
 fn all_rows(said: Lattice, heard: Lattice, costs: Costs) -> List<Row> {
-  claim all_have_zeros(result, said, heard)
+  claim result.size == said.arcs_into.size and are_right(result, said, heard, costs)
 
   var rows = List<Row>()
   for _ in said.arcs_into { rows.push(next_row(rows, said, heard, costs)) }
@@ -83,12 +93,17 @@ fn all_rows(said: Lattice, heard: Lattice, costs: Costs) -> List<Row> {
 }
 
 fn next_row(rows: [Row], said: Lattice, heard: Lattice, costs: Costs) -> Row {
-  claim if all_have_zeros(rows, said, heard) { has_zeros(result, rows.size, said, heard) }
+  proved require rows.size < said.arcs_into.size and are_right(rows, said, heard, costs)
+  claim result.size == heard.arcs_into.size and is_right(result, rows.size, said, heard, costs)
 
   var row = List<Distance>()
   row.reserve(heard.arcs_into.size)
-  for _ in heard.arcs_into {
-    row.push(best_step(rows, row, said, heard, costs)?.total else 0)
+  for j, _ in heard.arcs_into {
+    invariant row.size == j and is_right(row, rows.size, said, heard, costs)
+
+    best = best_step(rows, row, said, heard, costs)
+    proof cell_is_right(rows, row, best, said, heard, costs)
+    row.push(best?.total else 0)
   }
 
   row
@@ -103,16 +118,8 @@ inline fn best_step(
   heard: Lattice,
   costs: Costs,
 ) -> Step? {
-  claim if rows.size == 0 and row.size == 0 { result is none }
-  claim every a in said.arcs_into[rows.size] {
-    every b in heard.arcs_into[row.size] {
-      a.source < rows.size
-        and b.source < rows[a.source].size
-        and if a.sound == b.sound {
-          result is some(step) and step.total <= rows[a.source][b.source]
-        }
-    }
-  }
+  claim is_cheapest(result, rows, row, said, heard, costs)
+  claim if result is some(step) { is_step(step, rows, row, said, heard, costs) }
 
   (i, j) = (rows.size, row.size)
   var best: Step? = none

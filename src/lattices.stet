@@ -37,12 +37,18 @@ pub spec fn leads_to(arcs_into: [List<Arc>], node: Int, sounds: [Sound]) -> Bool
   }
 }
 
+// Every node but the first has an arc into it, so some path leads to each.
+pub spec fn is_connected(arcs_into: [List<Arc>]) -> Bool {
+  every node in 1..arcs_into.size { arcs_into[node].size > 0 }
+}
+
 pub spec fn Lattice.has_path(self, sounds: [Sound]) -> Bool {
   leads_to(@arcs_into, @arcs_into.size - 1, sounds)
 }
 
 pub fn Lattice.of_words(words: [Word]) -> Lattice {
   claim every sounds: [Sound] { result.has_path(sounds) == is_way_to_say(words, sounds) }
+  claim is_connected(result.arcs_into)
 
   var arcs_into: List<List<Arc>> = [[]]
   for at, word in words {
@@ -77,11 +83,27 @@ pub fn Lattice.reversed(self) -> Lattice {
   Lattice { arcs_into }
 }
 
+pub proof fn path_is_short(lattice: Lattice, node: Int, sounds: [Sound]) {
+  require leads_to(lattice.arcs_into, node, sounds)
+  claim sounds.size <= node
+  decreases sounds.size
+
+  if sounds.size > 0 {
+    shorter = sounds[..sounds.size - 1]
+    prove every arc in lattice.arcs_into[node] {
+      if leads_to(lattice.arcs_into, arc.source, shorter) { shorter.size <= arc.source }
+    } by {
+      path_is_short(lattice, arc.source, shorter)
+    }
+  }
+}
+
 // A word's pronunciations branch from the last node, and meet again at a new last node.
 fn add_word(edit arcs_into: List<List<Arc>>, word: Word) {
   require arcs_into.size > 0
   proved require is_well_formed(arcs_into)
   claim arcs_into.size > 0 and is_well_formed(arcs_into)
+  claim if is_connected(old arcs_into) { is_connected(arcs_into) }
   claim every sounds: [Sound] {
     leads_to(arcs_into, arcs_into.size - 1, sounds) == any pronunciation in word {
       continues(old arcs_into, (old arcs_into).size - 1, pronunciation, sounds)
@@ -111,6 +133,7 @@ fn add_word(edit arcs_into: List<List<Arc>>, word: Word) {
 fn add_branch(edit arcs_into: List<List<Arc>>, start: Size, branch: Pronunciation) -> Arc {
   proved require is_well_formed(arcs_into), start < arcs_into.size
   claim is_well_formed(arcs_into) and keeps_paths(old arcs_into, arcs_into)
+  claim if is_connected(old arcs_into) { is_connected(arcs_into) }
   claim result.source < arcs_into.size and result.sound != silence
   claim every sounds: [Sound] {
     ends_in(arcs_into, result, sounds) == continues(old arcs_into, start, branch, sounds)
@@ -136,6 +159,7 @@ fn add_node(edit arcs_into: List<List<Arc>>, take arcs: List<Arc>) {
   proved require every arc in arcs { arc.source < arcs_into.size and arc.sound != silence }
   claim arcs_into.size == (old arcs_into).size + 1
   claim is_well_formed(arcs_into) and keeps_paths(old arcs_into, arcs_into)
+  claim if is_connected(old arcs_into) { is_connected(arcs_into) }
   claim every sounds: [Sound] {
     leads_to(arcs_into, arcs_into.size - 1, sounds)
       == any arc in old arcs { ends_in(old arcs_into, arc, sounds) }

@@ -1,6 +1,6 @@
 // Sorts the commands into those whose sounds are known and those that can't be checked.
 import ./commands { Command }
-import ./lattices { Lattice, is_way_to_say }
+import ./lattices { Lattice, is_connected, is_way_to_say }
 import ./lexicon { Lexicon, Word }
 import ./sounds { Sound }
 
@@ -10,6 +10,7 @@ pub type Spoken {
   pub readonly lattice: Lattice,
 }
   claim every sounds: [Sound] { @lattice.has_path(sounds) == is_way_to_say(@words, sounds) }
+  claim is_connected(@lattice.arcs_into)
 
 pub data Unchecked { command: Command, unknown_words: List<Text> }
 

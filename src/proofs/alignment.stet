@@ -1,0 +1,221 @@
+// Why each cell of the table holds the least distance between the sounds that lead to its nodes.
+part of alignment
+
+// No path to node i of `said` is closer than `total` to a path to node j of `heard`.
+spec fn is_lower_bound(
+  total: Int,
+  i: Int,
+  j: Int,
+  said: Lattice,
+  heard: Lattice,
+  costs: Costs,
+) -> Bool {
+  every ours: [Sound] {
+    every theirs: [Sound] {
+      if leads_to(said.arcs_into, i, ours) and leads_to(heard.arcs_into, j, theirs) {
+        total <= edit_distance(ours, theirs, costs)
+      }
+    }
+  }
+}
+
+// Some two such paths are that close.
+spec fn is_reached(
+  total: Int,
+  i: Int,
+  j: Int,
+  said: Lattice,
+  heard: Lattice,
+  costs: Costs,
+) -> Bool {
+  any ours: [Sound] {
+    any theirs: [Sound] {
+      leads_to(said.arcs_into, i, ours)
+        and leads_to(heard.arcs_into, j, theirs)
+        and edit_distance(ours, theirs, costs) <= total
+    }
+  }
+}
+
+spec fn are_connected(said: Lattice, heard: Lattice) -> Bool {
+  is_connected(said.arcs_into) and is_connected(heard.arcs_into)
+}
+
+// `row` is row i of the table, or the start of it.
+spec fn is_right(row: [Distance], i: Int, said: Lattice, heard: Lattice, costs: Costs) -> Bool {
+  every j, cell in row {
+    is_lower_bound(cell.units, i, j, said, heard, costs)
+      and if are_connected(said, heard) { is_reached(cell.units, i, j, said, heard, costs) }
+  }
+}
+
+spec fn are_right(rows: [Row], said: Lattice, heard: Lattice, costs: Costs) -> Bool {
+  every i, row in rows {
+    row.size == heard.arcs_into.size and is_right(row, i, said, heard, costs)
+  }
+}
+
+// No step into the next cell is cheaper than `best`.
+spec fn is_cheapest(
+  best: Step?,
+  rows: [Row],
+  row: [Distance],
+  said: Lattice,
+  heard: Lattice,
+  costs: Costs,
+) -> Bool {
+  (i, j) = (rows.size, row.size)
+  (every a in said.arcs_into[i] {
+    costs_at_most(best, rows[a.source][j].units + price(a.sound, silence, costs))
+      and every b in heard.arcs_into[j] {
+        costs_at_most(best, rows[a.source][b.source].units + price(a.sound, b.sound, costs))
+      }
+  })
+    and every b in heard.arcs_into[j] {
+      costs_at_most(best, row[b.source].units + price(silence, b.sound, costs))
+    }
+}
+
+spec fn costs_at_most(best: Step?, total: Int) -> Bool {
+  best is some(step) and step.total.units <= total
+}
+
+// `step` swaps, drops or adds a sound on the way into the next cell.
+spec fn is_step(
+  step: Step,
+  rows: [Row],
+  row: [Distance],
+  said: Lattice,
+  heard: Lattice,
+  costs: Costs,
+) -> Bool {
+  (i, j) = (rows.size, row.size)
+  so_far = step.total.units - price(step.said.sound, step.heard.sound, costs)
+  if step.said == stay_at(i) {
+    heard.arcs_into[j].has(step.heard) and so_far == row[step.heard.source].units
+  } else {
+    said.arcs_into[i].has(step.said)
+      and (step.heard == stay_at(j) or heard.arcs_into[j].has(step.heard))
+      and so_far == rows[step.said.source][step.heard.source].units
+  }
+}
+
+proof fn cell_is_right(
+  rows: [Row],
+  row: [Distance],
+  best: Step?,
+  said: Lattice,
+  heard: Lattice,
+  costs: Costs,
+) {
+  spec (i, j) = (rows.size, row.size)
+  spec total = if best is some(step) { step.total.units } else { 0 }
+
+  require i < said.arcs_into.size, j < heard.arcs_into.size
+  require are_right(rows, said, heard, costs), is_right(row, i, said, heard, costs)
+  require is_cheapest(best, rows, row, said, heard, costs)
+  require if best is some(step) { is_step(step, rows, row, said, heard, costs) }
+
+  claim is_lower_bound(total, i, j, said, heard, costs)
+  claim if are_connected(said, heard) { is_reached(total, i, j, said, heard, costs) }
+
+  prove every ours: [Sound] {
+    every theirs: [Sound] {
+      if leads_to(said.arcs_into, i, ours) and leads_to(heard.arcs_into, j, theirs) {
+        total <= edit_distance(ours, theirs, costs)
+      }
+    }
+  } by {
+    if ours.last() is some(x) {
+      prove total <= edit_distance(but_last(ours), theirs, costs) + price(x, silence, costs)
+    }
+
+    if theirs.last() is some(y) {
+      prove total <= edit_distance(ours, but_last(theirs), costs) + price(silence, y, costs)
+    }
+
+    if ours.last() is some(x) and theirs.last() is some(y) {
+      prove total <= edit_distance(but_last(ours), but_last(theirs), costs) + price(x, y, costs)
+    }
+  }
+
+  if are_connected(said, heard) {
+    if best is some(step) {
+      so_far = total - price(step.said.sound, step.heard.sound, costs)
+      prove is_reached(so_far, step.said.source, step.heard.source, said, heard, costs)
+      step_is_reached(so_far, step, i, j, said, heard, costs)
+    } else {
+      prove if i > 0 { said.arcs_into[i].has(said.arcs_into[i][0]) }
+      prove if j > 0 { heard.arcs_into[j].has(heard.arcs_into[j][0]) }
+      prove i == 0 and j == 0
+      paths_reach([], [], 0, 0, 0, said, heard, costs)
+    }
+  }
+}
+
+proof fn step_is_reached(
+  so_far: Int,
+  step: Step,
+  i: Size,
+  j: Size,
+  said: Lattice,
+  heard: Lattice,
+  costs: Costs,
+) {
+  spec total = so_far + price(step.said.sound, step.heard.sound, costs)
+
+  require i < said.arcs_into.size, j < heard.arcs_into.size
+  require step.said == stay_at(i) or said.arcs_into[i].has(step.said)
+  require step.heard == stay_at(j) or heard.arcs_into[j].has(step.heard)
+  require is_reached(so_far, step.said.source, step.heard.source, said, heard, costs)
+
+  claim is_reached(total, i, j, said, heard, costs)
+
+  prove every ours: [Sound] {
+    every theirs: [Sound] {
+      if leads_to(said.arcs_into, step.said.source, ours)
+          and leads_to(heard.arcs_into, step.heard.source, theirs)
+          and edit_distance(ours, theirs, costs) <= so_far {
+        is_reached(total, i, j, said, heard, costs)
+      }
+    }
+  } by {
+    longer_ours = ours + audible(step.said.sound)
+    longer_theirs = theirs + audible(step.heard.sound)
+    prove if step.said.sound != silence {
+      but_last(longer_ours) == ours
+    } else {
+      longer_ours == ours
+    }
+
+    prove if step.heard.sound != silence {
+      but_last(longer_theirs) == theirs
+    } else {
+      longer_theirs == theirs
+    }
+
+    paths_reach(longer_ours, longer_theirs, total, i, j, said, heard, costs)
+  }
+}
+
+spec fn audible(sound: Sound) -> [Sound] {
+  if sound == silence { [] } else { [sound] }
+}
+
+proof fn paths_reach(
+  ours: [Sound],
+  theirs: [Sound],
+  total: Int,
+  i: Int,
+  j: Int,
+  said: Lattice,
+  heard: Lattice,
+  costs: Costs,
+) {
+  require leads_to(said.arcs_into, i, ours), leads_to(heard.arcs_into, j, theirs)
+  require edit_distance(ours, theirs, costs) <= total
+  claim is_reached(total, i, j, said, heard, costs)
+
+  lattices.path_is_short(said, i, ours)
+  lattices.path_is_short(heard, j, theirs)
+}
