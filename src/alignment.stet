@@ -9,6 +9,20 @@ import ./sounds { Sound, silence }
 // One position in an alignment. If a sound is dropped or added, the other side has silence.
 pub data Column { said: Sound, heard: Sound, cost: Cost }
 
+pub spec fn said_in(columns: [Column]) -> [Sound] {
+  columns.flat_map(column => audible(column.said))
+}
+
+pub spec fn heard_in(columns: [Column]) -> [Sound] {
+  columns.flat_map(column => audible(column.heard))
+}
+
+pub spec fn total_cost(columns: [Column]) -> Int { columns.sum(column => column.cost.units) }
+
+spec fn audible(sound: Sound) -> [Sound] {
+  if sound == silence { [] } else { [sound] }
+}
+
 // In a list of these, `rows[i][j]` is the least cost of hearing what's said up to node i as the
 // other phrase up to node j.
 type Row = List<Distance>
@@ -72,14 +86,38 @@ pub fn distances_to_beginnings(
 
 // Lines up the two pronunciations that are closest.
 pub fn align(said: Lattice, heard: Lattice, costs: Costs) -> List<Column> {
+  proved require is_connected(said.arcs_into) and is_connected(heard.arcs_into)
+
+  // Each side is a real way to say its phrase, and the costs add up to the distance.
+  claim said.has_path(said_in(result)) and heard.has_path(heard_in(result))
+  claim every column in result { column.cost == costs.between(column.said, column.heard) }
+  claim total_cost(result) == distance(said, heard, costs).units
+
   rows = all_rows(said, heard, costs)
   var columns = List<Column>(), i = said.last_node(), j = heard.last_node()
-  while best_step(rows[..i], rows[i][..j], said, heard, costs) is some(step) {
+  loop {
+    invariant i < rows.size and j < heard.arcs_into.size
+    invariant completes(said, i, said_in(columns.reversed()))
+    invariant completes(heard, j, heard_in(columns.reversed()))
+    invariant every column in columns { column.cost == costs.between(column.said, column.heard) }
+    invariant rows[i][j].units + total_cost(columns)
+      == rows[said.last_node()][heard.last_node()].units
+
+    best = best_step(rows[..i], rows[i][..j], said, heard, costs)
+    proof step_is_found_again(rows, i, j, best, said, heard, costs)
+    step = best else break
+    proof steps_back(said, i, step.said, said_in(columns.reversed()))
+    proof steps_back(heard, j, step.heard, heard_in(columns.reversed()))
     cost = costs.between(step.said.sound, step.heard.sound)
+    spec before = columns
     columns.push(Column { said: step.said.sound, heard: step.heard.sound, cost })
+    prove columns.reversed() == [columns[before.size]] + before.reversed()
+    prove said_in(columns.reversed()) == audible(step.said.sound) + said_in(before.reversed())
+    prove heard_in(columns.reversed()) == audible(step.heard.sound) + heard_in(before.reversed())
     (i, j) = (step.said.source, step.heard.source)
   }
 
+  prove leads_to(said.arcs_into, i, []) and leads_to(heard.arcs_into, j, [])
   columns.reverse()
   columns
 }

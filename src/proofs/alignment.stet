@@ -198,10 +198,6 @@ proof fn step_is_reached(
   }
 }
 
-spec fn audible(sound: Sound) -> [Sound] {
-  if sound == silence { [] } else { [sound] }
-}
-
 proof fn paths_reach(
   ours: [Sound],
   theirs: [Sound],
@@ -218,4 +214,55 @@ proof fn paths_reach(
 
   lattices.path_is_short(said, i, ours)
   lattices.path_is_short(heard, j, theirs)
+}
+
+// Any path to `node` can go on through `rest` to the end of the phrase.
+spec fn completes(lattice: Lattice, node: Int, rest: [Sound]) -> Bool {
+  every sounds: [Sound] {
+    if leads_to(lattice.arcs_into, node, sounds) { lattice.has_path(sounds + rest) }
+  }
+}
+
+proof fn steps_back(lattice: Lattice, node: Size, arc: Arc, rest: [Sound]) {
+  require node < lattice.arcs_into.size, completes(lattice, node, rest)
+  require arc == stay_at(node) or lattice.arcs_into[node].has(arc)
+  claim completes(lattice, arc.source, audible(arc.sound) + rest)
+
+  prove every sounds: [Sound] {
+    if leads_to(lattice.arcs_into, arc.source, sounds) {
+      lattice.has_path(sounds + (audible(arc.sound) + rest))
+    }
+  } by {
+    longer = sounds + audible(arc.sound)
+    prove leads_to(lattice.arcs_into, node, longer)
+    lattices.path_is_short(lattice, node, longer)
+    prove longer + rest == sounds + (audible(arc.sound) + rest)
+  }
+}
+
+// Working a cell out again gives a step that costs just what the cell holds.
+proof fn step_is_found_again(
+  rows: [Row],
+  i: Size,
+  j: Size,
+  best: Step?,
+  said: Lattice,
+  heard: Lattice,
+  costs: Costs,
+) {
+  require rows.size == said.arcs_into.size, i < rows.size, j < heard.arcs_into.size
+  require are_connected(said, heard), are_right(rows, said, heard, costs)
+  require is_cheapest(best, rows[..i], rows[i][..j], said, heard, costs)
+  require if best is some(step) { is_step(step, rows[..i], rows[i][..j], said, heard, costs) }
+  claim if best is some(step) {
+    step.total == rows[i][j]
+  } else {
+    i == 0 and j == 0 and rows[i][j] == 0
+  }
+
+  cell_is_right(rows[..i], rows[i][..j], best, said, heard, costs)
+  prove is_lower_bound(rows[i][j].units, i, j, said, heard, costs)
+  prove is_reached(rows[i][j].units, i, j, said, heard, costs)
+  prove if i > 0 { said.arcs_into[i].has(said.arcs_into[i][0]) }
+  prove if j > 0 { heard.arcs_into[j].has(heard.arcs_into[j][0]) }
 }
