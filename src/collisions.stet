@@ -1,9 +1,11 @@
 // A collision is a command that could be misheard. This module says what counts as one, and which
 // are the worst.
-import ./alignment
+import ./alignment { Column, heard_in, said_in, total_cost }
 import ./commands { Effect }
 import ./costs { Costs, Distance }
-import ./lattices { Lattice, is_way_to_say }
+import ./lattices { Lattice, is_connected, is_way_to_say }
+import ./mistakes { edit_distance }
+import ./lexicon { Word }
 import ./scopes { Scope, is_active }
 import ./sounds { Sound }
 import ./vocabulary { Spoken }
@@ -35,11 +37,38 @@ spec fn all_active(command: Spoken, others: [read Spoken], application: Text) ->
     and every other in others { is_active(other.command.scope, application) }
 }
 
-spec fn have_same_sounds(command: Spoken, others: [read Spoken]) -> Bool {
+pub spec fn can_be_active_together(command: Spoken, others: [read Spoken]) -> Bool {
+  any application: Text { all_active(command, others, application) }
+}
+
+pub spec fn words_of(spoken: [read Spoken]) -> [Word] { spoken.flat_map(one => one.words) }
+
+pub spec fn have_same_sounds(command: Spoken, others: [read Spoken]) -> Bool {
   any sounds: [Sound] {
-    is_way_to_say(command.words, sounds)
-      and is_way_to_say(others.flat_map(one => one.words), sounds)
+    is_way_to_say(command.words, sounds) and is_way_to_say(words_of(others), sounds)
   }
+}
+
+// Some way to say `command` is at most this far from some way to say `others` run together.
+pub spec fn are_within(
+  hundredths: Int,
+  command: Spoken,
+  others: [read Spoken],
+  costs: Costs,
+) -> Bool {
+  any ours: [Sound] {
+    any theirs: [Sound] {
+      is_way_to_say(command.words, ours)
+        and is_way_to_say(words_of(others), theirs)
+        and edit_distance(ours, theirs, costs) <= hundredths
+    }
+  }
+}
+
+// The commands can be said just that close, and no closer.
+pub spec fn Collision.has_true_distance(self, costs: Costs) -> Bool {
+  are_within(@distance.units, @command, @sounds_like, costs)
+    and not are_within(@distance.units - 1, @command, @sounds_like, costs)
 }
 
 // Returns none if the commands are never all active together, or are further apart than `limit`.
@@ -51,9 +80,19 @@ pub fn between(
 ) -> Collision? {
   from command, sounds_like
 
+  claim (result is not none)
+    == (can_be_active_together(command, old sounds_like)
+      and are_within(limit.units, command, old sounds_like, costs))
+  claim if result is some(collision) {
+    collision.command == command
+      and collision.sounds_like == old sounds_like
+      and collision.distance <= limit
+      and collision.has_true_distance(costs)
+  }
+
   // Identical sounds always collide at a distance of zero, wherever the word breaks fall.
   claim if have_same_sounds(command, old sounds_like)
-      and (any application: Text { all_active(command, old sounds_like, application) }) {
+      and can_be_active_together(command, old sounds_like) {
     result is some(collision) and collision.distance == 0
   }
 
@@ -72,8 +111,28 @@ pub fn between(
   Collision { command, sounds_like, scope, distance }
 }
 
-pub fn run_together(spoken: [read Spoken]) -> Lattice {
+fn run_together(spoken: [read Spoken]) -> Lattice {
+  claim every sounds: [Sound] {
+    result.has_path(sounds) == is_way_to_say(words_of(spoken), sounds)
+  }
+
+  claim is_connected(result.arcs_into)
+
   Lattice.of_words(spoken.flat_map(one => one.words))
+}
+
+// The sounds that the report shows, with the command's as what's said.
+pub fn Collision.columns(self, costs: Costs) -> List<Column> {
+  claim is_way_to_say(@command.words, said_in(result))
+  claim is_way_to_say(words_of(@sounds_like), heard_in(result))
+  claim every column in result { column.cost == costs.between(column.said, column.heard) }
+  claim if @has_true_distance(costs) { total_cost(result) == @distance.units }
+
+  theirs = run_together(@sounds_like)
+  columns = alignment.align(@command.lattice, theirs, costs)
+  proof lattices.path_is_short(@command.lattice, @command.lattice.last_node(), said_in(columns))
+  proof lattices.path_is_short(theirs, theirs.last_node(), heard_in(columns))
+  columns
 }
 
 pub spec fn is_dangerous(collision: Collision) -> Bool {

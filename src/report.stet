@@ -47,8 +47,7 @@ fn describe(collision: Collision) -> Text {
 
 // A row of sounds for each side, and below them the cost of each one that differs.
 fn aligned_sounds(collision: Collision, costs: Costs, alphabet: Alphabet) -> Text {
-  theirs = collisions.run_together(collision.sounds_like)
-  columns = alignment.align(collision.command.lattice, theirs, costs)
+  columns = collision.columns(costs)
   their_label = collision.sounds_like.map(other => label(other.command)).join(" + ")
   var rows: List<List<Text>> = [
     [label(collision.command.command)] + columns.map(column => Text(alphabet.name(column.said))),
