@@ -69,14 +69,43 @@ pub fn distances_to_beginnings(
   costs: Costs,
   limit: Distance,
 ) -> List<Distance>? {
+  claim if result is some(row) { row.size == heard.arcs_into.size }
+
+  // Giving up early never loses a beginning that's within the limit.
+  claim every node in 0..heard.arcs_into.size {
+    every ours: [Sound] {
+      every theirs: [Sound] {
+        if said.has_path(ours)
+            and leads_to(heard.arcs_into, node, theirs)
+            and edit_distance(ours, theirs, costs) <= limit.units {
+          result is some(row) and row[node].units <= edit_distance(ours, theirs, costs)
+        }
+      }
+    }
+  }
+
   // Costs only add up, so it's hopeless once no arc leads on from a row that's within the limit.
   // For most phrases that takes two or three rows.
   var rows = List<Row>(), last_close = 0
-  for node in 0..=said.last_node() {
+  for node, _ in said.arcs_into {
+    invariant rows.size == node and are_right(rows, said, heard, costs)
+    invariant 0 <= last_close <= max(node - 1, 0)
+    invariant every far in last_close + 1..node {
+      every cell in rows[far] { cell > limit }
+    }
+
     rows.push(next_row(rows, said, heard, costs))
+    prove if node == 0 { rows[0][0] == 0 } by {
+      prove is_lower_bound(rows[0][0].units, 0, 0, said, heard, costs)
+      prove leads_to(said.arcs_into, 0, [])
+        and leads_to(heard.arcs_into, 0, [])
+        and edit_distance([], [], costs) == 0
+    }
+
     if rows[node].any(cell => cell <= limit) {
       last_close = node
     } else if not said.has_arc_across(last_close, node) {
+      proof nothing_later_is_close(rows, last_close, limit, said, heard, costs)
       return none
     }
   }

@@ -67,6 +67,10 @@ pub fn Lattice.last_node(self) -> Size { @arcs_into.size - 1 }
 
 // Whether an arc leads from `low` or before it to a node after `high`.
 pub fn Lattice.has_arc_across(self, low: Size, high: Size) -> Bool {
+  claim result == any node in high + 1..@arcs_into.size {
+    any arc in @arcs_into[node] { arc.source <= low }
+  }
+
   @arcs_into[high + 1..].any(arcs => arcs.any(arc => arc.source <= low))
 }
 
@@ -81,6 +85,15 @@ pub fn Lattice.reversed(self) -> Lattice {
   }
 
   Lattice { arcs_into }
+}
+
+// The arc by which a path arrives.
+pub spec fn last_arc(lattice: Lattice, node: Int, sounds: [Sound]) -> Arc {
+  require sounds.size > 0 and leads_to(lattice.arcs_into, node, sounds)
+  claim lattice.arcs_into[node].has(result) and ends_in(lattice.arcs_into, result, sounds)
+
+  lattice.arcs_into[node].first_where(arc => ends_in(lattice.arcs_into, arc, sounds))
+    else Arc { source: 0, sound: silence }
 }
 
 pub proof fn path_is_short(lattice: Lattice, node: Int, sounds: [Sound]) {

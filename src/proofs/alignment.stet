@@ -266,3 +266,92 @@ proof fn step_is_found_again(
   prove if i > 0 { said.arcs_into[i].has(said.arcs_into[i][0]) }
   prove if j > 0 { heard.arcs_into[j].has(heard.arcs_into[j][0]) }
 }
+
+// Every path to the end passes through a row after `last_close`, and those are all over the limit.
+proof fn nothing_later_is_close(
+  rows: [Row],
+  last_close: Int,
+  limit: Distance,
+  said: Lattice,
+  heard: Lattice,
+  costs: Costs,
+) {
+  require is_hopeless(rows, last_close, limit, said, heard, costs)
+  claim every node in 0..heard.arcs_into.size {
+    is_lower_bound(limit.units + 1, said.last_node(), node, said, heard, costs)
+  }
+
+  prove every node in 0..heard.arcs_into.size {
+    every ours: [Sound] {
+      every theirs: [Sound] {
+        if said.has_path(ours) and leads_to(heard.arcs_into, node, theirs) {
+          edit_distance(ours, theirs, costs) > limit.units
+        }
+      }
+    }
+  } by {
+    stays_far(ours, theirs, said.last_node(), node, rows, last_close, limit, said, heard, costs)
+  }
+}
+
+spec fn is_hopeless(
+  rows: [Row],
+  last_close: Int,
+  limit: Distance,
+  said: Lattice,
+  heard: Lattice,
+  costs: Costs,
+) -> Bool {
+  0 <= last_close < rows.size - 1
+    and rows.size <= said.arcs_into.size
+    and are_right(rows, said, heard, costs)
+    and (every far in last_close + 1..rows.size {
+      every cell in rows[far] { cell > limit }
+    })
+    and every node in rows.size..said.arcs_into.size {
+      every arc in said.arcs_into[node] { arc.source > last_close }
+    }
+}
+
+proof fn stays_far(
+  ours: [Sound],
+  theirs: [Sound],
+  i: Int,
+  j: Int,
+  rows: [Row],
+  last_close: Int,
+  limit: Distance,
+  said: Lattice,
+  heard: Lattice,
+  costs: Costs,
+) {
+  require is_hopeless(rows, last_close, limit, said, heard, costs), i > last_close
+  require leads_to(said.arcs_into, i, ours), leads_to(heard.arcs_into, j, theirs)
+  claim edit_distance(ours, theirs, costs) > limit.units
+  decreases ours.size + theirs.size
+
+  if i < rows.size {
+    lattices.path_is_short(said, i, ours)
+    lattices.path_is_short(heard, j, theirs)
+    prove is_lower_bound(rows[i][j].units, i, j, said, heard, costs)
+  } else {
+    i_before = lattices.last_arc(said, i, ours).source
+    stays_far(but_last(ours), theirs, i_before, j, rows, last_close, limit, said, heard, costs)
+    if theirs.size > 0 {
+      j_before = lattices.last_arc(heard, j, theirs).source
+      stays_far(ours, but_last(theirs), i, j_before, rows, last_close, limit, said, heard, costs)
+      stays_far(
+        but_last(ours),
+        but_last(theirs),
+        i_before,
+        j_before,
+        rows,
+        last_close,
+        limit,
+        said,
+        heard,
+        costs,
+      )
+    }
+  }
+}
