@@ -1,5 +1,7 @@
 // Every way to say a phrase, as a graph whose size is the sum of its words' pronunciations. A list
 // of the ways would be as large as their product.
+part proofs/lattices
+
 import ./lexicon { Pronunciation, Word }
 import ./sounds { Sound, silence }
 
@@ -76,10 +78,19 @@ pub fn Lattice.has_arc_across(self, low: Size, high: Size) -> Bool {
 
 // The phrase played backward. Node n becomes node `last_node() - n`.
 pub fn Lattice.reversed(self) -> Lattice {
+  claim mirrors(result, self)
+
   last = @last_node()
   var arcs_into = List.filled(last + 1, List<Arc>())
   for node, arcs in @arcs_into {
-    for arc in arcs {
+    invariant arcs_into.size == last + 1 and is_well_formed(arcs_into)
+    invariant every done in 0..node { has_mirrored(arcs_into, done, @arcs_into[done]) }
+
+    for at, arc in arcs {
+      invariant arcs_into.size == last + 1 and is_well_formed(arcs_into)
+      invariant every done in 0..node { has_mirrored(arcs_into, done, @arcs_into[done]) }
+      invariant has_mirrored(arcs_into, node, arcs[..at])
+
       arcs_into[last - arc.source].push(Arc { source: last - node, sound: arc.sound })
     }
   }
@@ -87,26 +98,17 @@ pub fn Lattice.reversed(self) -> Lattice {
   Lattice { arcs_into }
 }
 
-// The arc by which a path arrives.
-pub spec fn last_arc(lattice: Lattice, node: Int, sounds: [Sound]) -> Arc {
-  require sounds.size > 0 and leads_to(lattice.arcs_into, node, sounds)
-  claim lattice.arcs_into[node].has(result) and ends_in(lattice.arcs_into, result, sounds)
-
-  lattice.arcs_into[node].first_where(arc => ends_in(lattice.arcs_into, arc, sounds))
-    else Arc { source: 0, sound: silence }
+// `backward` has each arc of `forward`, turned round.
+pub spec fn mirrors(backward: Lattice, forward: Lattice) -> Bool {
+  backward.arcs_into.size == forward.arcs_into.size
+    and every node, arcs in forward.arcs_into { has_mirrored(backward.arcs_into, node, arcs) }
 }
 
-pub proof fn path_is_short(lattice: Lattice, node: Int, sounds: [Sound]) {
-  require leads_to(lattice.arcs_into, node, sounds)
-  claim sounds.size <= node
-  decreases sounds.size
-
-  if sounds.size > 0 {
-    shorter = sounds[..sounds.size - 1]
-    prove every arc in lattice.arcs_into[node] {
-      if leads_to(lattice.arcs_into, arc.source, shorter) { shorter.size <= arc.source }
-    } by {
-      path_is_short(lattice, arc.source, shorter)
+spec fn has_mirrored(backward: [List<Arc>], node: Int, arcs: [Arc]) -> Bool {
+  last = backward.size - 1
+  every arc in arcs {
+    arc.source <= last and any mirrored in backward[last - arc.source] {
+      mirrored.source == last - node and mirrored.sound == arc.sound
     }
   }
 }
@@ -203,22 +205,6 @@ spec fn keeps_paths(earlier: [List<Arc>], later: [List<Arc>]) -> Bool {
   earlier.size <= later.size and every node in 0..earlier.size {
     every sounds: [Sound] {
       leads_to(later, node, sounds) == leads_to(earlier, node, sounds)
-    }
-  }
-}
-
-proof fn path_survives(earlier: [List<Arc>], later: [List<Arc>], node: Int, sounds: [Sound]) {
-  require earlier.size <= later.size, every at, arcs in earlier { later[at] == arcs }
-  require is_well_formed(earlier), 0 <= node < earlier.size
-  claim leads_to(later, node, sounds) == leads_to(earlier, node, sounds)
-  decreases sounds.size
-
-  if sounds.size > 0 {
-    shorter = sounds[..sounds.size - 1]
-    prove every arc in earlier[node] {
-      leads_to(later, arc.source, shorter) == leads_to(earlier, arc.source, shorter)
-    } by {
-      path_survives(earlier, later, arc.source, shorter)
     }
   }
 }
