@@ -3,37 +3,182 @@
 // Trying each command against each pair would take cubic time. But an alignment with a pair passes
 // some node of the command as one half ends and the other begins. So it's enough to find which
 // commands sound like a beginning of it and which like an ending, and to join those that meet.
+part proofs/search
+
 import parallel
 import ./alignment
-import ./collisions { Collision }
+import ./collisions { Collision, are_within, can_be_active_together, have_same_sounds }
 import ./costs { Costs, Distance }
-import ./lattices { Lattice }
+import ./lattices { Lattice, is_way_to_say, leads_to, mirrors }
+import ./mistakes { edit_distance }
+import ./sounds { Sound }
 import ./vocabulary { Spoken }
 
 // The command at `index` sounds like a part of another. `distances` has an item for each node of
 // that other command, at which the part could be cut off.
 type Part { index: Size, distances: List<Distance> }
 
+// The command at `at` is compared with each later one, and with each pair of others. A pair may be
+// one command twice.
+pub spec fn is_compared(at: Int, others: [Size], count: Int) -> Bool {
+  0 <= at < count and match others {
+    [later] => at < later < count
+    [first, second] => first < count and second < count and first != at and second != at
+    else => false
+  }
+}
+
+pub spec fn pick(spoken: [Spoken], indexes: [Size]) -> [read Spoken] {
+  require every index in indexes { index < spoken.size }
+
+  indexes.map(index => spoken[index])
+}
+
+pub spec fn is_about(collision: Collision, spoken: [Spoken], at: Int, others: [Size]) -> Bool {
+  is_compared(at, others, spoken.size)
+    and collision.command == spoken[at]
+    and collision.sounds_like == pick(spoken, others)
+}
+
+// They're active together, and can be said so that they're within the limit.
+pub spec fn collide(
+  spoken: [Spoken],
+  at: Int,
+  others: [Size],
+  costs: Costs,
+  limit: Distance,
+) -> Bool {
+  is_compared(at, others, spoken.size)
+    and can_be_active_together(spoken[at], pick(spoken, others))
+    and are_within(limit.units, spoken[at], pick(spoken, others), costs)
+}
+
+pub spec fn is_found(found: [Collision], spoken: [Spoken], at: Int, others: [Size]) -> Bool {
+  any collision in found { is_about(collision, spoken, at, others) }
+}
+
+pub spec fn is_genuine(
+  collision: Collision,
+  spoken: [Spoken],
+  costs: Costs,
+  limit: Distance,
+) -> Bool {
+  collision.distance <= limit and collision.has_true_distance(costs) and any at in 0..spoken.size {
+    any others: [Size] { is_about(collision, spoken, at, others) }
+  }
+}
+
+// Comparing a command with only the later ones loses nothing.
+pub proof fn earlier_is_covered(
+  spoken: [Spoken],
+  earlier: Size,
+  later: Size,
+  costs: Costs,
+  limit: Distance,
+) {
+  require earlier < later < spoken.size
+  require can_be_active_together(spoken[later], pick(spoken, [earlier]))
+  require are_within(limit.units, spoken[later], pick(spoken, [earlier]), costs)
+  claim collide(spoken, earlier, [later], costs, limit)
+
+  prove collisions.words_of(pick(spoken, [earlier])) == spoken[earlier].words
+  prove collisions.words_of(pick(spoken, [later])) == spoken[later].words
+  prove every ours: [Sound] {
+    every theirs: [Sound] {
+      edit_distance(ours, theirs, costs) == edit_distance(theirs, ours, costs)
+    }
+  } by {
+    mistakes.direction_is_ignored(ours, theirs, costs)
+  }
+}
+
 // Returns them in order of rank.
 pub fn find_collisions(spoken: [Spoken], costs: Costs, limit: Distance) -> List<Collision> {
   from spoken
   claim collisions.has_dangerous_first(result)
 
+  // No collision within the limit is left out, however its words are pronounced.
+  claim every at in 0..spoken.size {
+    every others: [Size] {
+      if collide(spoken, at, others, costs, limit) { is_found(result, spoken, at, others) }
+    }
+  }
+
+  // Identical sounds are always found, at a distance of zero, whatever the costs and the limit.
+  claim every at, command in spoken {
+    every others: [Size] {
+      if is_compared(at, others, spoken.size)
+          and can_be_active_together(command, pick(spoken, others))
+          and have_same_sounds(command, pick(spoken, others)) {
+        any collision in result {
+          is_about(collision, spoken, at, others) and collision.distance == 0
+        }
+      }
+    }
+  } by {
+    prove every sounds: [Sound] { edit_distance(sounds, sounds, costs) == 0 } by {
+      mistakes.same_sounds_cost_nothing(sounds, costs)
+    }
+
+    prove are_within(0, command, pick(spoken, others), costs)
+    prove collide(spoken, at, others, costs, limit)
+  }
+
+  // Nothing else is found, and each distance is right.
+  claim every collision in result { is_genuine(collision, spoken, costs, limit) }
+
   forward = spoken.map(one => one.lattice)
   backward = forward.map(lattice => lattice.reversed())
   close = parallel.filled_by(spoken.size, at => candidates(at, forward, backward, costs, limit))
+  prove every at in 0..spoken.size {
+    every others: [Size] {
+      if collide(spoken, at, others, costs, limit) { close[at].has(others) }
+    }
+  } by {
+    lattices_are_close(spoken, at, others, costs, limit)
+  }
+
+  var found = confirm(close, spoken, costs, limit)
+  collisions.rank(edit found)
+  found
+}
+
+// Compares the command at each position with the candidates that `close` lists there.
+fn confirm(
+  close: [List<List<Size>>],
+  spoken: [Spoken],
+  costs: Costs,
+  limit: Distance,
+) -> List<Collision> {
+  from spoken
+  proved require close.size == spoken.size
+  proved require every at, listed in close {
+    every others in listed { is_compared(at, others, spoken.size) }
+  }
+
+  claim every at, listed in close { has_each(result, listed, spoken, at, costs, limit) }
+  claim every collision in result { is_genuine(collision, spoken, costs, limit) }
+
   var found = List<Collision>()
   for at, command in spoken {
-    for indexes in close[at] {
+    invariant every done in 0..at { has_each(found, close[done], spoken, done, costs, limit) }
+    invariant every collision in found { is_genuine(collision, spoken, costs, limit) }
+
+    for position, indexes in close[at] {
+      invariant every done in 0..at { has_each(found, close[done], spoken, done, costs, limit) }
+      invariant has_each(found, close[at][..position], spoken, at, costs, limit)
+      invariant every collision in found { is_genuine(collision, spoken, costs, limit) }
+
       var others = List<read Spoken>()
       for index in indexes { others.push(spoken[index]) }
+      prove others == pick(spoken, indexes)
       if collisions.between(command, others, costs, limit) is some(collision) {
+        prove is_about(collision, spoken, at, indexes)
         found.push(collision)
       }
     }
   }
 
-  collisions.rank(edit found)
   found
 }
 
@@ -45,11 +190,54 @@ fn candidates(
   costs: Costs,
   limit: Distance,
 ) -> List<List<Size>> {
-  beginnings = beginnings_of(at, forward, costs, limit)
-  var endings = beginnings_of(at, backward, costs, limit)
-  for edit ending in endings { ending.distances.reverse() }
+  proved require at < forward.size and backward.size == forward.size
+  proved require every index, lattice in forward { mirrors(backward[index], lattice) }
+  claim every others in result { is_compared(at, others, forward.size) }
+  claim every later in at + 1..forward.size {
+    if is_close(forward[at], forward[later], costs, limit) { result.has([later]) }
+  }
 
-  last_node = forward[at].last_node()
+  claim every first in 0..forward.size {
+    every second in 0..forward.size {
+      if first != at
+          and second != at
+          and is_close_to_pair(forward[at], forward[first], forward[second], costs, limit) {
+        result.has([first, second])
+      }
+    }
+  }
+
+  beginnings = beginnings_of(at, forward, costs, limit)
+  endings = endings_of(at, backward, costs, limit)
+  proof singles_are_beginnings(at, forward, beginnings, costs, limit)
+  proof pairs_meet(at, forward, backward, beginnings, endings, costs, limit)
+  join(at, beginnings, endings, forward[at].last_node(), limit)
+}
+
+// Lists each later beginning that takes up the whole command, and each that an ending completes.
+fn join(
+  at: Size,
+  beginnings: [Part],
+  endings: [Part],
+  last_node: Size,
+  limit: Distance,
+) -> List<List<Size>> {
+  proved require every part in beginnings { part.distances.size == last_node + 1 }
+  proved require every part in endings { part.distances.size == last_node + 1 }
+  claim every first in beginnings {
+    (if first.index > at and first.distances[last_node] <= limit { result.has([first.index]) })
+      and every second in endings {
+        if meet(first, second, limit) { result.has([first.index, second.index]) }
+      }
+  }
+
+  claim every others in result {
+    any first in beginnings {
+      (others == [first.index] and first.index > at)
+        or any second in endings { others == [first.index, second.index] }
+    }
+  }
+
   var close = List<List<Size>>()
   for first in beginnings {
     if first.index > at and first.distances[last_node] <= limit { close.push([first.index]) }
@@ -62,6 +250,9 @@ fn candidates(
 }
 
 fn beginnings_of(at: Size, phrases: [Lattice], costs: Costs, limit: Distance) -> List<Part> {
+  proved require at < phrases.size
+  claim are_parts_of(at, phrases, result) and has_all_beginnings(at, phrases, result, costs, limit)
+
   var parts = List<Part>()
   for index, phrase in phrases {
     if index == at { continue }
@@ -72,7 +263,35 @@ fn beginnings_of(at: Size, phrases: [Lattice], costs: Costs, limit: Distance) ->
   parts
 }
 
+// An ending is a beginning of the command played backward.
+fn endings_of(at: Size, backward: [Lattice], costs: Costs, limit: Distance) -> List<Part> {
+  proved require at < backward.size
+  claim are_parts_of(at, backward, result) and has_all_endings(at, backward, result, costs, limit)
+
+  var endings = beginnings_of(at, backward, costs, limit)
+  spec beginnings = endings
+  for edit ending in endings { ending.distances.reverse() }
+  prove endings.size == beginnings.size and every k, ending in endings {
+    ending.index == beginnings[k].index and ending.distances == beginnings[k].distances.reversed()
+  }
+
+  prove every index in 0..backward.size {
+    every node in 0..backward[at].arcs_into.size {
+      every most: Int {
+        if has_part(beginnings, index, node, most) {
+          has_part(endings, index, backward[at].last_node() - node, most)
+        }
+      }
+    }
+  }
+
+  endings
+}
+
 fn meet_within(beginning: Part, ending: Part, limit: Distance) -> Bool {
+  proved require beginning.distances.size == ending.distances.size
+  claim result == meet(beginning, ending, limit)
+
   for node, distance in beginning.distances {
     if distance + ending.distances[node] <= limit { return true }
   }
