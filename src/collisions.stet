@@ -140,6 +140,21 @@ pub spec fn is_dangerous(collision: Collision) -> Bool {
     or any other in collision.sounds_like { other.command.effect is :deletes | :sends }
 }
 
+spec fn could_edit(collision: Collision) -> Bool {
+  collision.command.command.effect is :edits
+    or any other in collision.sounds_like { other.command.effect is :edits }
+}
+
+// The most damaging come first, and among those the closest.
+pub spec fn is_ranked(collisions: [Collision]) -> Bool {
+  every j, later in collisions {
+    every earlier in collisions[..j] {
+      Int(earlier.damage()) < Int(later.damage())
+        or (earlier.damage() == later.damage() and earlier.distance <= later.distance)
+    }
+  }
+}
+
 // No collision that could delete or send something comes after one that couldn't.
 pub spec fn has_dangerous_first(collisions: [Collision]) -> Bool {
   every j in 0..collisions.size {
@@ -152,6 +167,7 @@ pub spec fn has_dangerous_first(collisions: [Collision]) -> Bool {
 // A mishearing can go either way, so the worst of the commands decides.
 pub fn Collision.damage(self) -> Damage {
   claim (result is :deletes_or_sends) == is_dangerous(self)
+  claim (result is :harmless) == (not is_dangerous(self) and not could_edit(self))
 
   var worst = damage_of(@command.command.effect)
   for other in @sounds_like {
@@ -168,7 +184,7 @@ pub fn Collision.line_numbers(self) -> List<Int> {
 
 // Puts the most damaging first, and among those the closest. Ties go in the order of their lines.
 pub fn rank(edit collisions: [Collision]) {
-  claim has_dangerous_first(collisions)
+  claim has_dangerous_first(collisions) and is_ranked(collisions)
   claim is_permutation(collisions, old collisions)
 
   collisions.sort_by(

@@ -95,7 +95,7 @@ pub proof fn earlier_is_covered(
 // Returns them in order of rank.
 pub fn find_collisions(spoken: [Spoken], costs: Costs, limit: Distance) -> List<Collision> {
   from spoken
-  claim collisions.has_dangerous_first(result)
+  claim collisions.has_dangerous_first(result) and collisions.is_ranked(result)
 
   // No collision within the limit is left out, however its words are pronounced.
   claim every at in 0..spoken.size {
