@@ -2,17 +2,19 @@
 import printf
 import unicode
 import ./alignment { Column }
-import ./collisions { Collision, Damage }
+import ./collisions { Collision }
 import ./commands { Command }
 import ./costs { Costs }
+import ./outline { Block, Section }
 import ./scopes { Scope }
 import ./sounds { Alphabet }
-import ./vocabulary { Unchecked, Vocabulary }
+import ./vocabulary { Vocabulary }
 
-table heading(damage: Damage) -> Str {
-  :deletes_or_sends => "COULD DELETE OR SEND SOMETHING"
-  :edits            => "COULD EDIT SOMETHING"
-  :harmless         => "HARMLESS"
+table heading(section: Section) -> Str {
+  :collisions(:deletes_or_sends) => "COULD DELETE OR SEND SOMETHING"
+  :collisions(:edits)            => "COULD EDIT SOMETHING"
+  :collisions(:harmless)         => "HARMLESS"
+  :unchecked                     => "UNCHECKED"
 }
 
 // Passes the report to `add` a piece at a time. `found` is in order of rank.
@@ -23,20 +25,26 @@ pub fn write<E>(
   alphabet: Alphabet,
   add: fn([u8]) fails E,
 ) {
-  for at, collision in found {
-    if at == 0 or found[at - 1].damage() != collision.damage() {
-      add("{heading(collision.damage())}\n\n")
-    }
-
-    add("{at + 1}. {describe(collision)}\n{aligned_sounds(collision, costs, alphabet)}\n")
+  for block in outline.of(found, vocabulary.unchecked) {
+    add(text_of(block, found, vocabulary, costs, alphabet))
   }
+}
 
-  if not vocabulary.unchecked.is_empty() {
-    add("UNCHECKED\n\n{unchecked_words(vocabulary.unchecked)}\n")
+fn text_of(
+  block: Block,
+  found: [Collision],
+  vocabulary: Vocabulary,
+  costs: Costs,
+  alphabet: Alphabet,
+) -> Text {
+  match block {
+    :heading(section) => "{heading(section)}\n\n"
+    :collision(at) =>
+      "{at + 1}. {describe(found[at])}\n{aligned_sounds(found[at], costs, alphabet)}\n"
+    :unknown_word(word, commands) => unknown_word(word, commands)
+    :blank_line => "\n"
+    :totals => "{applications_line(vocabulary)}{summary(found.size, vocabulary)}\n"
   }
-
-  add(applications_line(vocabulary))
-  add("{summary(found.size, vocabulary)}\n")
 }
 
 fn describe(collision: Collision) -> Text {
@@ -64,20 +72,9 @@ fn cost_cell(column: Column) -> Text {
   if column.said == column.heard { "" } else { column.cost.text().without_trailing_zeros() }
 }
 
-// Lists each unknown word once, with the commands that it keeps from being checked.
-fn unchecked_words(unchecked: [Unchecked]) -> Text {
-  var users = Map<Text, List<Text>>()
-  for entry in unchecked {
-    for word in Set.of(entry.unknown_words) {
-      users.get_or_insert(word, []).push("   {quoted(entry.command)} ({label(entry.command)})\n")
-    }
-  }
-
-  users
-    .map((word, lines) => {
-      "\"{printf.replace_control_chars(word)}\" has no pronunciation, in:\n{lines.join("")}"
-    })
-    .join("")
+fn unknown_word(word: Str, commands: [Command]) -> Text {
+  lines = commands.map(command => "   {quoted(command)} ({label(command)})\n")
+  "\"{printf.replace_control_chars(word)}\" has no pronunciation, in:\n{lines.join("")}"
 }
 
 // A misspelled application would hide its command's collisions. Here it stands out.
