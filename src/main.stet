@@ -78,14 +78,48 @@ fn read_inputs(options: Options) -> Inputs {
   Inputs { commands: listed, lexicon: words, costs: prices, alphabet }
 }
 
+// Prints the report, and returns whether all is clear.
+fn check(inputs: Inputs, limit: Distance) -> Bool fails io.Error {
+  spec sorted_out = vocabulary.pronounce(inputs.commands, inputs.lexicon)
+  spec collisions = search.find_collisions(sorted_out.spoken, inputs.costs, limit)
+
+  // The report is given all that the search finds, among all the commands that can be checked.
+  claim before report.print(found, known, costs, alphabet) {
+    found == collisions
+      and known == sorted_out
+      and identical(costs, inputs.costs)
+      and identical(alphabet, inputs.alphabet)
+  }
+
+  claim if succeeds { report.print returned _ }
+  claim if succeeds {
+    result == (collisions.is_empty() and sorted_out.unchecked.is_empty())
+  }
+
+  known = vocabulary.pronounce(inputs.commands, inputs.lexicon)
+  found = search.find_collisions(known.spoken, inputs.costs, limit)
+  report.print(found, known, inputs.costs, inputs.alphabet)
+  found.is_empty() and known.unchecked.is_empty()
+}
+
 fn main() -> u8 {
+  // What's checked is what was read, at the distance that was asked for.
+  claim before check(inputs, limit) {
+    any cli.read<Options>(_, _, _, _, _) returned options {
+      limit == options.max_distance and any read_inputs(given) returned read_in {
+        identical(given, options) and identical(inputs, read_in)
+      }
+    }
+  }
+
+  // Apart from --help, only a check that found nothing exits with 0.
+  claim if result == 0 { check returned true or cli.read failed _ }
+
   options = cli.read<Options>("soundalike") catch e { return cli.report(e) }
   inputs = read_inputs(options) catch e { return io.report(2, "soundalike: {e.message}") }
-  known = vocabulary.pronounce(inputs.commands, inputs.lexicon)
-  found = search.find_collisions(known.spoken, inputs.costs, options.max_distance)
-  io.with_stdout(add => report.write(found, known, inputs.costs, inputs.alphabet, add)) catch e {
+  is_clear = check(inputs, options.max_distance) catch e {
     return io.report(3, "soundalike: the report is incomplete: {e}")
   }
 
-  if found.is_empty() and known.unchecked.is_empty() { 0 } else { 1 }
+  if is_clear { 0 } else { 1 }
 }

@@ -1,4 +1,5 @@
 // Words the findings for the terminal.
+import io
 import printf
 import unicode
 import ./alignment { Column }
@@ -17,17 +18,33 @@ table heading(section: Section) -> Str {
   :unchecked                     => "UNCHECKED"
 }
 
-// Passes the report to `add` a piece at a time. `found` is in order of rank.
-pub fn write<E>(
+// `found` is in order of rank.
+pub fn print(found: [Collision], vocabulary: Vocabulary, costs: Costs, alphabet: Alphabet)
+    fails io.Error {
+  // Every block of the outline is printed, in order, and nothing else is.
+  claim if succeeds {
+    io.printed() == outline.of(found, vocabulary.unchecked)
+      .flat_map(block => text_of(block, found, vocabulary, costs, alphabet).bytes)
+  }
+
+  print_blocks(outline.of(found, vocabulary.unchecked), found, vocabulary, costs, alphabet)
+}
+
+fn print_blocks(
+  blocks: [Block],
   found: [Collision],
   vocabulary: Vocabulary,
   costs: Costs,
   alphabet: Alphabet,
-  add: fn([u8]) fails E,
-) {
-  for block in outline.of(found, vocabulary.unchecked) {
-    add(text_of(block, found, vocabulary, costs, alphabet))
+) fails io.Error {
+  claim if succeeds {
+    io.printed()
+      == blocks.flat_map(block => text_of(block, found, vocabulary, costs, alphabet).bytes)
   }
+
+  io.with_stdout(
+    add => for block in blocks { add(text_of(block, found, vocabulary, costs, alphabet)) }
+  )
 }
 
 fn text_of(
