@@ -1,9 +1,13 @@
 // Comments, which are written the same way in all three input files.
+import unicode
 
-// A comment begins at a # that starts a word, so "c#" can be part of a phrase.
+// A comment begins at a # that starts a word, so "c#" can be part of a phrase. Words
+// break wherever `unicode.words` breaks them, which includes a no-break space.
 pub fn strip(line: Str) -> Str {
-  for at, byte in line.bytes {
-    if byte == '#' and (at == 0 or line[at - 1].is_space()) { return line[..at] }
+  var starts_word = true
+  for (at, char) in unicode.char_indices(line) {
+    if char == '#' and starts_word { return line[..at] }
+    starts_word = char.is_space()
   }
 
   line
@@ -12,3 +16,4 @@ pub fn strip(line: Str) -> Str {
 expect strip("M N 0.3  # both are nasal") == "M N 0.3  "
 expect strip("# a whole line") == ""
 expect strip("new c# file") == "new c# file"
+expect strip("M N 0.3\u{a0}# after a no-break space") == "M N 0.3\u{a0}"

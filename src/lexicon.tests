@@ -39,3 +39,7 @@ test "a line that can't be a pronunciation is refused" {
   expect say("undo AH N - D UW", []) fails :silent
   expect say(concat(["undo ", [0xc9]]), []) fails :not_utf8
 }
+
+test "a comment after a no-break space isn't taken for sounds" {
+  expect say("write R AY T\u{a0}# my own", ["write"]) == "R AY T"
+}
