@@ -21,6 +21,11 @@ pub fn Lexicon.new() -> Lexicon { Lexicon {} }
 
 // Reads a line such as "undo AH0 N D UW1". A word that's listed again gains a pronunciation.
 pub fn Lexicon.add_line(edit self, line: [u8], edit alphabet: Alphabet) {
+  // A later line or list never takes a pronunciation away.
+  claim every spelling, word in old @entries {
+    @entries.get(spelling) is some(now) and word.is_prefix_of(now)
+  }
+
   if line.starts_with(";;;") { return }
   text = line.utf8() else {
     // CMUdict 0.7b spells one word in Latin-1. No command can match it, so it isn't needed.

@@ -43,3 +43,9 @@ test "a line that can't be a pronunciation is refused" {
 test "a comment after a no-break space isn't taken for sounds" {
   expect say("write R AY T\u{a0}# my own", ["write"]) == "R AY T"
 }
+
+test "only a number in parentheses marks another pronunciation" {
+  file = "file(s) F AY L Z\nline(12) L AY N"
+  expect say(file, ["file(s)", "line"]) == "F AY L Z, L AY N"
+  expect say(file, [each("file", "line(12)")]) is none
+}

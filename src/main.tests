@@ -131,6 +131,16 @@ test "a word with no pronunciation is unchecked until a list has it" with scenar
   })
 }
 
+test "a word matches in any case, however its accents were typed, but not without them"
+    with scenarios {
+  with_commands("RE\u{301}SUME\u{301} | * | edits\nrésumé | * | edits\nresume | * | edits", () => {
+    write_file("mine", "Résumé R EH Z AH M EY")
+    stdout = run_command("{everything} -p mine").stdout
+    expect stdout.contains("\"resume\" has no pronunciation")
+    expect stdout.ends_with("\n1 collision among 2 checked commands, with 1 unchecked.\n")
+  })
+}
+
 test "a control character in the input doesn't reach the terminal" with scenarios {
   with_commands("a\u{1b} | * | edits\nred | b\u{1b} | edits\nread | * | edits", () => {
     stdout = run_command(everything).stdout
