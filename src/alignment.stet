@@ -88,15 +88,17 @@ pub fn distances_to_beginnings(
   // For most phrases that takes two or three rows.
   var rows = List<Row>(), last_close = 0
   for node, _ in said.arcs_into {
-    invariant rows.size == node and are_right(rows, said, heard, costs)
     invariant 0 <= last_close <= max(node - 1, 0)
+
+    // Every row since the last close one is wholly over the limit.
     invariant every far in last_close + 1..node {
       every cell in rows[far] { cell > limit }
     }
 
     rows.push(next_row(rows, said, heard, costs))
+
+    // The first row is always close, since saying nothing is heard as nothing.
     prove if node == 0 { rows[0][0] == 0 } by {
-      prove is_lower_bound(rows[0][0].units, 0, 0, said, heard, costs)
       prove leads_to(said.arcs_into, 0, [])
         and leads_to(heard.arcs_into, 0, [])
         and edit_distance([], [], costs) == 0
@@ -125,10 +127,9 @@ pub fn align(said: Lattice, heard: Lattice, costs: Costs) -> List<Column> {
   rows = all_rows(said, heard, costs)
   var columns = List<Column>(), i = said.last_node(), j = heard.last_node()
   loop {
-    invariant i < rows.size and j < heard.arcs_into.size
+    // The columns so far lead from the cell (i, j) to the end of both phrases.
     invariant completes(said, i, said_in(columns.reversed()))
     invariant completes(heard, j, heard_in(columns.reversed()))
-    invariant every column in columns { column.cost == costs.between(column.said, column.heard) }
     invariant rows[i][j].units + total_cost(columns)
       == rows[said.last_node()][heard.last_node()].units
 
@@ -165,9 +166,7 @@ fn next_row(rows: [Row], said: Lattice, heard: Lattice, costs: Costs) -> Row {
 
   var row = List<Distance>()
   row.reserve(heard.arcs_into.size)
-  for j, _ in heard.arcs_into {
-    invariant row.size == j and is_right(row, rows.size, said, heard, costs)
-
+  for _ in heard.arcs_into {
     best = best_step(rows, row, said, heard, costs)
     proof cell_is_right(rows, row, best, said, heard, costs)
     row.push(best?.total else 0)

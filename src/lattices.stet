@@ -53,15 +53,7 @@ pub fn Lattice.of_words(words: [Word]) -> Lattice {
   claim is_connected(result.arcs_into)
 
   var arcs_into: List<List<Arc>> = [[]]
-  for at, word in words {
-    invariant arcs_into.size > 0 and is_well_formed(arcs_into)
-    invariant every sounds: [Sound] {
-      leads_to(arcs_into, arcs_into.size - 1, sounds) == is_way_to_say(words[..at], sounds)
-    }
-
-    add_word(edit arcs_into, word)
-  }
-
+  for word in words { add_word(edit arcs_into, word) }
   Lattice { arcs_into }
 }
 
@@ -83,14 +75,7 @@ pub fn Lattice.reversed(self) -> Lattice {
   last = @last_node()
   var arcs_into = List.filled(last + 1, List<Arc>())
   for node, arcs in @arcs_into {
-    invariant arcs_into.size == last + 1 and is_well_formed(arcs_into)
-    invariant every done in 0..node { has_mirrored(arcs_into, done, @arcs_into[done]) }
-
-    for at, arc in arcs {
-      invariant arcs_into.size == last + 1 and is_well_formed(arcs_into)
-      invariant every done in 0..node { has_mirrored(arcs_into, done, @arcs_into[done]) }
-      invariant has_mirrored(arcs_into, node, arcs[..at])
-
+    for arc in arcs {
       arcs_into[last - arc.source].push(Arc { source: last - node, sound: arc.sound })
     }
   }
@@ -129,7 +114,6 @@ fn add_word(edit arcs_into: List<List<Arc>>, word: Word) {
   var endings = List<Arc>()
   for at, pronunciation in word {
     invariant endings.size == at and keeps_paths(old arcs_into, arcs_into)
-    invariant is_well_formed(arcs_into)
     invariant every arc in endings { arc.source < arcs_into.size and arc.sound != silence }
     invariant every done in 0..at {
       every sounds: [Sound] {
@@ -156,12 +140,6 @@ fn add_branch(edit arcs_into: List<List<Arc>>, start: Size, branch: Pronunciatio
 
   var arc = Arc { source: start, sound: branch[0] }
   for at in 1..branch.size {
-    invariant is_well_formed(arcs_into) and keeps_paths(old arcs_into, arcs_into)
-    invariant arc.source < arcs_into.size and arc.sound != silence
-    invariant every sounds: [Sound] {
-      ends_in(arcs_into, arc, sounds) == continues(old arcs_into, start, branch[..at], sounds)
-    }
-
     add_node(edit arcs_into, [arc])
     arc = Arc { source: arcs_into.size - 1, sound: branch[at] }
   }
@@ -181,13 +159,6 @@ fn add_node(edit arcs_into: List<List<Arc>>, take arcs: List<Arc>) {
   }
 
   arcs_into.push(arcs)
-  prove every node in 0..arcs_into.size - 1 {
-    every sounds: [Sound] {
-      leads_to(arcs_into, node, sounds) == leads_to(old arcs_into, node, sounds)
-    }
-  } by {
-    path_survives(old arcs_into, arcs_into, node, sounds)
-  }
 }
 
 // `sounds` is a path to `start`, and then `ending`.

@@ -47,15 +47,9 @@ proof fn joins(a: [Sound], b: [Sound], more_a: [Sound], more_b: [Sound], costs: 
     <= edit_distance(a, b, costs) + edit_distance(more_a, more_b, costs)
   decreases more_a.size + more_b.size
 
-  if more_a.size > 0 {
-    prove but_last(a + more_a) == a + but_last(more_a)
-    joins(a, b, but_last(more_a), more_b, costs)
-  }
+  if more_a.size > 0 { joins(a, b, but_last(more_a), more_b, costs) }
 
-  if more_b.size > 0 {
-    prove but_last(b + more_b) == b + but_last(more_b)
-    joins(a, b, more_a, but_last(more_b), costs)
-  }
+  if more_b.size > 0 { joins(a, b, more_a, but_last(more_b), costs) }
 
   if more_a.size > 0 and more_b.size > 0 { joins(a, b, but_last(more_a), but_last(more_b), costs) }
 }
@@ -116,10 +110,7 @@ pub proof fn splits(said: [Sound], first: [Sound], second: [Sound], costs: Costs
     if said.size > 0 {
       splits(but_last(said), first, second, costs)
       splits(but_last(said), first, but_last(second), costs)
-      if cut < said.size {
-        prove but_last(said)[..cut] == said[..cut]
-        prove but_last(said)[cut..] == but_last(said[cut..])
-      }
+      if cut < said.size { prove but_last(said)[..cut] == said[..cut] }
     }
   }
 }

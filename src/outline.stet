@@ -112,10 +112,6 @@ fn users_by_word(unchecked: [Unchecked]) -> Map<Text, List<Command>> {
       users.has(word) == (users_of(word, unchecked[..at]).size > 0)
     }
 
-    invariant every done in unchecked[..at] {
-      every word in done.unknown_words { users.has(word) }
-    }
-
     invariant every word, commands in users { commands == users_of(word, unchecked[..at]) }
 
     add_user(edit users, entry)

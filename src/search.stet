@@ -82,7 +82,6 @@ pub proof fn earlier_is_covered(
   claim collide(spoken, earlier, [later], costs, limit)
 
   prove collisions.words_of(pick(spoken, [earlier])) == spoken[earlier].words
-  prove collisions.words_of(pick(spoken, [later])) == spoken[later].words
   prove every ours: [Sound] {
     every theirs: [Sound] {
       edit_distance(ours, theirs, costs) == edit_distance(theirs, ours, costs)
@@ -161,9 +160,6 @@ fn confirm(
 
   var found = List<Collision>()
   for at, command in spoken {
-    invariant every done in 0..at { has_each(found, close[done], spoken, done, costs, limit) }
-    invariant every collision in found { is_genuine(collision, spoken, costs, limit) }
-
     for position, indexes in close[at] {
       invariant every done in 0..at { has_each(found, close[done], spoken, done, costs, limit) }
       invariant has_each(found, close[at][..position], spoken, at, costs, limit)
@@ -173,7 +169,6 @@ fn confirm(
       for index in indexes { others.push(spoken[index]) }
       prove others == pick(spoken, indexes)
       if collisions.between(command, others, costs, limit) is some(collision) {
-        prove is_about(collision, spoken, at, indexes)
         found.push(collision)
       }
     }

@@ -119,36 +119,10 @@ proof fn cell_is_right(
   claim is_lower_bound(total, i, j, said, heard, costs)
   claim if are_connected(said, heard) { is_reached(total, i, j, said, heard, costs) }
 
-  prove every ours: [Sound] {
-    every theirs: [Sound] {
-      if leads_to(said.arcs_into, i, ours) and leads_to(heard.arcs_into, j, theirs) {
-        total <= edit_distance(ours, theirs, costs)
-      }
-    }
-  } by {
-    if ours.last() is some(x) {
-      prove total <= edit_distance(but_last(ours), theirs, costs) + price(x, silence, costs)
-    }
-
-    if theirs.last() is some(y) {
-      prove total <= edit_distance(ours, but_last(theirs), costs) + price(silence, y, costs)
-    }
-
-    if ours.last() is some(x) and theirs.last() is some(y) {
-      prove total <= edit_distance(but_last(ours), but_last(theirs), costs) + price(x, y, costs)
-    }
-  }
-
   if are_connected(said, heard) {
     if best is some(step) {
       so_far = total - price(step.said.sound, step.heard.sound, costs)
-      prove is_reached(so_far, step.said.source, step.heard.source, said, heard, costs)
       step_is_reached(so_far, step, i, j, said, heard, costs)
-    } else {
-      prove if i > 0 { said.arcs_into[i].has(said.arcs_into[i][0]) }
-      prove if j > 0 { heard.arcs_into[j].has(heard.arcs_into[j][0]) }
-      prove i == 0 and j == 0
-      paths_reach([], [], 0, 0, 0, said, heard, costs)
     }
   }
 }
@@ -182,17 +156,6 @@ proof fn step_is_reached(
   } by {
     longer_ours = ours + audible(step.said.sound)
     longer_theirs = theirs + audible(step.heard.sound)
-    prove if step.said.sound != silence {
-      but_last(longer_ours) == ours
-    } else {
-      longer_ours == ours
-    }
-
-    prove if step.heard.sound != silence {
-      but_last(longer_theirs) == theirs
-    } else {
-      longer_theirs == theirs
-    }
 
     paths_reach(longer_ours, longer_theirs, total, i, j, said, heard, costs)
   }
@@ -234,9 +197,7 @@ proof fn steps_back(lattice: Lattice, node: Size, arc: Arc, rest: [Sound]) {
     }
   } by {
     longer = sounds + audible(arc.sound)
-    prove leads_to(lattice.arcs_into, node, longer)
     lattices.path_is_short(lattice, node, longer)
-    prove longer + rest == sounds + (audible(arc.sound) + rest)
   }
 }
 
@@ -261,10 +222,6 @@ proof fn step_is_found_again(
   }
 
   cell_is_right(rows[..i], rows[i][..j], best, said, heard, costs)
-  prove is_lower_bound(rows[i][j].units, i, j, said, heard, costs)
-  prove is_reached(rows[i][j].units, i, j, said, heard, costs)
-  prove if i > 0 { said.arcs_into[i].has(said.arcs_into[i][0]) }
-  prove if j > 0 { heard.arcs_into[j].has(heard.arcs_into[j][0]) }
 }
 
 // Every path to the end passes through a row after `last_close`, and those are all over the limit.
@@ -333,7 +290,6 @@ proof fn stays_far(
   if i < rows.size {
     lattices.path_is_short(said, i, ours)
     lattices.path_is_short(heard, j, theirs)
-    prove is_lower_bound(rows[i][j].units, i, j, said, heard, costs)
   } else {
     i_before = lattices.last_arc(said, i, ours).source
     stays_far(but_last(ours), theirs, i_before, j, rows, last_close, limit, said, heard, costs)

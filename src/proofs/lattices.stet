@@ -39,13 +39,7 @@ pub proof fn walks_back(
     arc = last_arc(forward, node, sounds)
     shorter = sounds[..sounds.size - 1]
     longer = so_far + [arc.sound]
-    prove longer[..longer.size - 1] == so_far
-    prove has_mirrored(backward.arcs_into, node, forward.arcs_into[node])
-    prove leads_to(backward.arcs_into, last - arc.source, longer)
     walks_back(forward, backward, arc.source, shorter, count, longer)
-    prove longer + shorter[count..].reversed() == so_far + sounds[count..].reversed()
-  } else {
-    prove so_far + sounds[count..].reversed() == so_far
   }
 }
 
@@ -60,26 +54,13 @@ pub proof fn way_splits(first: [Word], second: [Word], sounds: [Sound]) {
 
   if second.last() is some(word) {
     rest = second[..second.size - 1]
-    prove (first + second)[..first.size + rest.size] == first + rest
     if word.first_where(
       way => ends_with(sounds, way)
         and is_way_to_say(first + rest, sounds[..sounds.size - way.size])
     ) is some(way) {
       shorter = sounds[..sounds.size - way.size]
       way_splits(first, rest, shorter)
-      prove every cut in 0..=shorter.size {
-        if is_way_to_say(first, shorter[..cut]) and is_way_to_say(rest, shorter[cut..]) {
-          is_way_to_say(first, sounds[..cut]) and is_way_to_say(second, sounds[cut..])
-        }
-      } by {
-        prove shorter[..cut] == sounds[..cut]
-        prove ends_with(sounds[cut..], way)
-        prove sounds[cut..][..sounds.size - cut - way.size] == shorter[cut..]
-      }
     }
-  } else {
-    prove is_way_to_say(first, sounds[..sounds.size])
-      and is_way_to_say(second, sounds[sounds.size..])
   }
 }
 
@@ -103,22 +84,6 @@ pub proof fn path_is_short(lattice: Lattice, node: Int, sounds: [Sound]) {
       if leads_to(lattice.arcs_into, arc.source, shorter) { shorter.size <= arc.source }
     } by {
       path_is_short(lattice, arc.source, shorter)
-    }
-  }
-}
-
-proof fn path_survives(earlier: [List<Arc>], later: [List<Arc>], node: Int, sounds: [Sound]) {
-  require earlier.size <= later.size, every at, arcs in earlier { later[at] == arcs }
-  require is_well_formed(earlier), 0 <= node < earlier.size
-  claim leads_to(later, node, sounds) == leads_to(earlier, node, sounds)
-  decreases sounds.size
-
-  if sounds.size > 0 {
-    shorter = sounds[..sounds.size - 1]
-    prove every arc in earlier[node] {
-      leads_to(later, arc.source, shorter) == leads_to(earlier, arc.source, shorter)
-    } by {
-      path_survives(earlier, later, arc.source, shorter)
     }
   }
 }

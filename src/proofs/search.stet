@@ -181,7 +181,6 @@ proof fn pairs_meet(
       cut = mistakes.best_cut(ours, front, back, costs)
       mistakes.splits(ours, front, back, costs)
       node = lattices.node_after(cut, forward[at], last, ours)
-      mistakes.direction_is_ignored(ours[..cut], front, costs)
       prove has_part(beginnings, first, node, edit_distance(front, ours[..cut], costs))
 
       // Played backward, the second is heard as the rest, which leads back to that node.
@@ -194,8 +193,6 @@ proof fn pairs_meet(
         0,
         [],
       )
-      prove backward[second].has_path(back.reversed())
-      prove leads_to(backward[at].arcs_into, last - node, ours[cut..].reversed())
       mistakes.backward_is_as_close(back, ours[cut..], costs)
       mistakes.direction_is_ignored(ours[cut..], back, costs)
       prove has_part(
@@ -244,13 +241,7 @@ proof fn lattices_are_close(
     )
   }
 
-  if others is [later] {
-    prove collisions.words_of(pick(spoken, others)) == spoken[later].words
-  }
-
   if others is [first, second] {
-    prove pick(spoken, others) == [spoken[first]] + [spoken[second]]
-    prove collisions.words_of(pick(spoken, others)) == spoken[first].words + spoken[second].words
     prove every ours: [Sound] {
       every theirs: [Sound] {
         if is_way_to_say(spoken[at].words, ours)
