@@ -56,14 +56,30 @@ All three are UTF-8 text, in which case doesn't matter, and a `#` at the start o
     T - 0.5
 
 ## What's proved
-These hold for any commands, pronunciations and costs, once they've been read.
-- The commands in a collision are all active in some one application.
-- If a command can be said with the same sounds as another, or as a pair, and they're active together, comparing them gives a collision at distance zero, wherever the word breaks fall. That the search gets to each such comparison is only tested.
-- A command is set aside as unchecked exactly when one of its words has no pronunciation, and those words are named. Every other command's words get just the pronunciations that are listed for them.
-- In the ranking, no collision that could delete or send something comes after one that couldn't.
+These hold for any commands, pronunciations, costs and `-d`, once they've been read. They're about a run that finishes, and don't rule out a crash or running out of memory.
+
+**The search**
+- No collision is missed. Take a checked command, and another one or a pair of others, all active in one application. If any way to say them is within the distance, the search finds that collision.
+- If they can be said with identical sounds, it's found at distance zero, wherever the word breaks fall.
+- Nothing else is found. Each collision's commands are all active in some one application, and its distance is within the limit.
+- Each distance is exact. Some listed pronunciations are that far apart, and none are closer. src/mistakes.stet defines how far apart two sequences of sounds are.
+- The aligned sounds that are worked out for a collision are listed pronunciations of its words, and their costs add up to its distance.
+
+**Words and costs**
+- A command is set aside as unchecked exactly when one of its words has no pronunciation. Every other command is compared in just the pronunciations that are listed for its words.
+- A later line or list never takes away a word's pronunciation.
+- A mistake costs the same in both directions, and the right sound costs nothing.
+
+**The report**
+- Collisions that could delete or send something come first, then those that could edit something, and then the rest. Within each, the closest come first.
+- The report's outline has an entry for each collision that was found, in that order, and under the heading for its damage. Under the heading for unchecked words it has each unknown word, with just the commands that use it.
+- Unless writing fails, the text of every entry is printed, in order. What that text says is only tested.
+- Apart from `--help`, it exits with 0 only if there's no collision and no unchecked command.
 
 ## What's only tested
-- That no collision within the distance is missed, that distances above zero are right, and the rest of the order. These are compared with a slow model that tries every combination, on generated commands.
-- That the aligned sounds are real pronunciations, whose costs add up to the distance.
-- Reading the files, and printing the report.
+The generated tests compare the program with a slow model that tries every combination. They use any costs, including 0, and phrases of up to four words with up to four pronunciations each. One of them runs the whole program on smaller phrases, and checks every line of its report.
+- Reading the files: that each line gives the command, pronunciation or cost that it should, that a mistake which isn't listed costs 1, and which spellings count as one word or one sound.
+- The text of each entry in the report: the headings' words, the phrases, the table of sounds and the totals.
+- That no collision is found twice, that no heading or unknown word is repeated, and that ties go in the order of their lines.
+- The other exit codes, and the messages for bad input.
 - Speed. With a list of 135,000 words on four cores, 500 commands took 0.2 s and 5,000 took 10 s. The time grows with the square of the number of commands.
