@@ -68,17 +68,17 @@ These hold for any commands, pronunciations, costs and `-d`, once they've been r
 **Words and costs**
 - A command is set aside as unchecked exactly when one of its words has no pronunciation. Every other command is compared in just the pronunciations that are listed for its words.
 - A later line or list never takes away a word's pronunciation.
-- A mistake costs the same in both directions, and the right sound costs nothing.
+- A mistake has the cost that was read for it, or else 1, and costs the same in both directions. The right sound costs nothing.
 
 **The report**
 - Collisions that could delete or send something come first, then those that could edit something, and then the rest. Within each, the closest come first.
 - The report's outline has an entry for each collision that was found, in that order, and under the heading for its damage. Under the heading for unchecked words it has each unknown word, with just the commands that use it.
 - Unless writing fails, the text of every entry is printed, in order. What that text says is only tested.
-- Apart from `--help`, it exits with 0 only if there's no collision and no unchecked command.
+- After the report, it exits with 0 if there's no collision and no unchecked command, and otherwise with 1. Once the command line is accepted, it never exits with 0 without a report.
 
 ## What's only tested
 The generated tests compare the program with a slow model that tries every combination. They use any costs, including 0, and phrases of up to four words with up to four pronunciations each. One of them runs the whole program on smaller phrases, and checks every line of its report.
-- Reading the files: that each line gives the command, pronunciation or cost that it should, that a mistake which isn't listed costs 1, and which spellings count as one word or one sound.
+- Reading the files: that each line gives the command, pronunciation or cost that it should, and which spellings count as one word or one sound.
 - The text of each entry in the report: the headings' words, the phrases, the table of sounds and the totals.
 - That no collision is found twice, that no heading or unknown word is repeated, and that ties go in the order of their lines.
 - The other exit codes, and the messages for bad input.

@@ -37,6 +37,9 @@ pub fn Costs.new() -> Costs { Costs {} }
 pub fn Costs.between(self, said: Sound, heard: Sound) -> Cost {
   claim if said == heard { result == 0 }
 
+  // A mistake is only cheap if a cost was listed for it.
+  claim if said != heard { result == (listed_cost(@listed, said, heard) else 1) }
+
   if said == heard { 0 } else { listed_cost(@listed, said, heard) else unrelated }
 }
 

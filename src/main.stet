@@ -112,8 +112,14 @@ fn main() -> u8 {
     }
   }
 
+  // Only a bad command line or bad input keeps the commands from being checked.
+  claim read_inputs called or cli.read failed _
+  claim after read_inputs(_) returned _ { check called }
+
   // Apart from --help, only a check that found nothing exits with 0.
   claim if result == 0 { check returned true or cli.read failed _ }
+  claim not check returned true or result == 0
+  claim not check returned false or result == 1
 
   options = cli.read<Options>("soundalike") catch e { return cli.report(e) }
   inputs = read_inputs(options) catch e { return io.report(2, "soundalike: {e.message}") }
