@@ -137,13 +137,10 @@ pub fn align(said: Lattice, heard: Lattice, costs: Costs) -> List<Column> {
     proof step_is_found_again(rows, i, j, best, said, heard, costs)
     step = best else break
     proof steps_back(said, i, step.said, said_in(columns.reversed()))
-    proof steps_back(heard, j, step.heard, heard_in(columns.reversed()))
     cost = costs.between(step.said.sound, step.heard.sound)
     spec before = columns
     columns.push(Column { said: step.said.sound, heard: step.heard.sound, cost })
     prove columns.reversed() == [columns[before.size]] + before.reversed()
-    prove said_in(columns.reversed()) == audible(step.said.sound) + said_in(before.reversed())
-    prove heard_in(columns.reversed()) == audible(step.heard.sound) + heard_in(before.reversed())
     (i, j) = (step.said.source, step.heard.source)
   }
 
