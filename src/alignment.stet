@@ -137,6 +137,9 @@ pub fn align(said: Lattice, heard: Lattice, costs: Costs) -> List<Column> {
     proof step_is_found_again(rows, i, j, best, said, heard, costs)
     step = best else break
     proof steps_back(said, i, step.said, said_in(columns.reversed()))
+
+    // The same argument holds on the side that's heard.
+    proof steps_back(heard, j, step.heard, heard_in(columns.reversed()))
     cost = costs.between(step.said.sound, step.heard.sound)
     spec before = columns
     columns.push(Column { said: step.said.sound, heard: step.heard.sound, cost })
