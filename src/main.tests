@@ -180,6 +180,14 @@ test "bad input is refused, with its file and line" with scenarios {
   })
 }
 
+test "a second file of costs doesn't silently replace the first" with scenarios {
+  with_commands("line | * | deletes\nlime | * | harmless", () => {
+    write_file("mine", "T D 0.3")
+    expect run_command("{everything} -c mine -d 0.5")
+      == refusal("--costs was given twice (see --help)")
+  })
+}
+
 test "a reader that goes away ends the tool with 141" with scenarios {
   with_commands("", () => {
     process = start_command(everything)
