@@ -27,6 +27,7 @@ SPEC.md is a brief. These are the readings that were chosen, for the owner to co
 - In a word or a sound's name, accents count, but not whether one was typed as one character or two.
 - An unchecked command isn't compared at all, either alone or as half of a pair.
 - A phrase's words are split only at spaces, and punctuation is part of a word. Any Unicode space counts, such as a no-break space, both there and before a comment.
+- Only `-p` can be repeated. A second `-c` or `-d` is refused.
 - The first bad line stops the run, and nothing is reported. A cost for a sound against itself is a bad line, and so is a second, different cost for the same two sounds.
 - A sound that's in the costs but in no pronunciation gets a warning on standard error, and doesn't change the exit code.
 - The report's list of applications counts the commands that name each one, so that a misspelled name stands out.

@@ -121,7 +121,7 @@ fn main() -> u8 {
   claim not check returned true or result == 0
   claim not check returned false or result == 1
 
-  options = cli.read<Options>("soundalike") catch e { return cli.report(e) }
+  options = cli.read<Options>("soundalike", reject_repeats: true) catch e { return cli.report(e) }
   inputs = read_inputs(options) catch e { return io.report(2, "soundalike: {e.message}") }
   is_clear = check(inputs, options.max_distance) catch e {
     return io.report(3, "soundalike: the report is incomplete: {e}")
