@@ -180,6 +180,15 @@ test "bad input is refused, with its file and line" with scenarios {
   })
 }
 
+test "a list in Latin-1 is refused, so its pronunciations aren't lost" with scenarios {
+  with_commands("café | * | sends\ncopy | * | harmless", () => {
+    write_file("more", "café K AE F EY\ncopy K AA P IY")
+    write_file("mine", concat(["caf", [0xe9], " K AA P IY"]))
+    expect run_command("{everything} -p more -p mine")
+      == refusal("mine: line 1: the line isn't UTF-8")
+  })
+}
+
 test "a second file of costs doesn't silently replace the first" with scenarios {
   with_commands("line | * | deletes\nlime | * | harmless", () => {
     write_file("mine", "T D 0.3")
