@@ -34,6 +34,33 @@ test "a word in Latin-1 doesn't spoil the list" {
   expect say(file, ["déjà"]) is none
 }
 
+type Encoding = utf8 | latin1 | utf16_le | utf16_be
+
+// `text` has no character beyond Latin-1.
+fn encode(text: Str, encoding: Encoding) -> List<u8> {
+  codes = text.char_list().map(char => u8(Int(char)))
+  match encoding {
+    :utf8 => copy text.bytes
+    :latin1 => codes
+    :utf16_le => codes.flat_map(code => [code, 0])
+    :utf16_be => codes.flat_map(code => [0, code])
+  }
+}
+
+test "in any encoding, a line is read in full or refused" (
+  are_accented: List<Bool>,
+  encoding: Encoding,
+) {
+  word = "w" + are_accented.map(is_accented => if is_accented { "é" } else { "e" }).join("")
+  line = "{word}{each(" ", "\t", "\u{a0}")}W EY"
+  saved = encode(line, encoding)
+  if saved == line.bytes {
+    expect say(saved, [word]) == "W EY"
+  } else {
+    expect say(saved, [word]) fails :not_utf8
+  }
+}
+
 test "a line that can't be a pronunciation is refused" {
   expect say(each("undo", "undo # to do"), []) fails :no_sounds
   expect say("undo AH N - D UW", []) fails :silent
