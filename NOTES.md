@@ -31,4 +31,5 @@ SPEC.md is a brief. These are the readings that were chosen, for the owner to co
 - The first bad line stops the run, and nothing is reported. A cost for a sound against itself is a bad line, and so is a second, different cost for the same two sounds.
 - A sound that's in the costs but in no pronunciation gets a warning on standard error, and doesn't change the exit code.
 - The report's list of applications counts the commands that name each one, so that a misspelled name stands out.
-- In a pronunciation list, a line that begins with `;;;` is a comment, and a word that isn't UTF-8 is skipped.
+- In a pronunciation list, a line that begins with `;;;` is a comment.
+- A line that isn't UTF-8 is a bad line, even if it's a comment. The one exception is the word DÉJÀ, which CMUdict 0.7b spells in Latin-1.

@@ -1,6 +1,6 @@
 // The list of spoken commands, which has a line such as "send it | mail, chat | sends" for each.
 import unicode
-import ./comments
+import ./lines
 import ./scopes { Applications, Scope }
 
 // What a command does when it's recognized.
@@ -12,7 +12,6 @@ pub type Phrase = List<Text> where it.size > 0
 pub data Command { line_number: Int, phrase: Phrase, scope: Scope, effect: Effect }
 
 pub table Problem | message: LogLine {
-  not_utf8        | "the line isn't UTF-8"
   malformed       | "expected a phrase, its applications and its effect, as in: undo | * | edits"
   no_phrase       | "the phrase is missing"
   bad_scope       | "expected * alone, or applications with commas between them and no spaces in them"
@@ -22,8 +21,7 @@ pub table Problem | message: LogLine {
 // Returns none for a blank line or a comment. No field has a default, since a forgotten one could
 // hide a dangerous collision.
 pub fn parse_line(line: [u8], line_number: Int) -> Command? {
-  text = line.utf8() else fail Problem.not_utf8
-  fields = comments.strip(text).split('|').map(field => unicode.name_key(field))
+  fields = lines.content(line).split('|').map(field => unicode.name_key(field))
   if fields == [""] { return none }
   [words, applications, effect_name] = fields else fail Problem.malformed
   phrase = Phrase.of(unicode.words(words).map(word => Text(word))) else fail Problem.no_phrase

@@ -1,6 +1,6 @@
 // What it costs to hear one sound as another. The lower the cost, the likelier the mistake.
 import unicode
-import ./comments
+import ./lines
 import ./sounds { Alphabet, Sound }
 
 pub type Hundredths = Decimal(2)
@@ -15,7 +15,6 @@ pub type Cost = Hundredths where 0 <= it <= 1
 const unrelated: Cost = 1
 
 pub table Problem | message: LogLine {
-  not_utf8        | "the line isn't UTF-8"
   malformed       | "expected two sounds and a cost, as in: M N 0.3"
   bad_cost        | "a cost is a number from 0 to 1, with at most two decimal places"
   same_sound      | "a sound can't be confused with itself"
@@ -45,8 +44,7 @@ pub fn Costs.between(self, said: Sound, heard: Sound) -> Cost {
 
 // Reads a line such as "M N 0.3", or "T - 0.5" for a sound that's easily dropped or added.
 pub fn Costs.add_line(edit self, line: [u8], edit alphabet: Alphabet) {
-  text = line.utf8() else fail Problem.not_utf8
-  fields = unicode.words(comments.strip(text))
+  fields = unicode.words(lines.content(line))
   if fields.is_empty() { return }
   [first, second, number] = fields else fail Problem.malformed
   cost = parse_cost(number) else fail Problem.bad_cost

@@ -1,6 +1,6 @@
 // The pronunciation list, in the format of the CMU Pronouncing Dictionary.
 import unicode
-import ./comments
+import ./lines
 import ./sounds { Alphabet, Sound, silence }
 
 pub type Pronunciation = List<Sound> where it.size > 0 and not it.has(silence)
@@ -9,10 +9,12 @@ pub type Pronunciation = List<Sound> where it.size > 0 and not it.has(silence)
 pub type Word = List<Pronunciation> where it.size > 0
 
 pub table Problem | message: LogLine {
-  not_utf8        | "the sounds aren't UTF-8"
   no_sounds       | "expected a word and its sounds, as in: undo AH N D UW"
   silent          | "- isn't a sound, and only has a meaning in the costs"
 }
+
+// The one word of CMUdict 0.7b that isn't UTF-8.
+const deja_in_latin1: [u8] = ['D', 0xc9, 'J', 0xc0]
 
 // The keys are made by `unicode.name_key`, as a command's words are.
 pub type Lexicon { pub readonly entries: Map<Text, Word> = Map() }
@@ -26,14 +28,14 @@ pub fn Lexicon.add_line(edit self, line: [u8], edit alphabet: Alphabet) {
     @entries.get(spelling) is some(now) and word.is_prefix_of(now)
   }
 
-  if line.starts_with(";;;") { return }
-  text = line.utf8() else {
-    // CMUdict 0.7b spells one word in Latin-1. No command can match it, so it isn't needed.
-    if line.cut(' ').1 is some(rest) and rest.utf8() is not none { return }
-    fail Problem.not_utf8
+  text = if line.strip_prefix(deja_in_latin1) is some(rest) {
+    "DÉJÀ{lines.content(rest)}"
+  } else {
+    lines.content(line)
   }
 
-  fields = unicode.words(comments.strip(text))
+  if text.starts_with(";;;") { return }
+  fields = unicode.words(text)
   if fields.is_empty() { return }
   if fields.size == 1 { fail Problem.no_sounds }
   pronunciation = fields[1..].map(name => alphabet.sound(name))

@@ -28,10 +28,10 @@ test "a word isn't guessed from others that are spelled like it" {
   expect say(sample, ["the", each("lines", "lin", "theline", "the-line", "line's")]) is none
 }
 
-test "a word in Latin-1 doesn't spoil the list" {
+test "CMUdict's one word in Latin-1 is read" {
   file = concat(["D", [0xc9], "J", [0xc0], "  D EY2 JH AA1\nup AH1 P"])
   expect say(file, ["up"]) == "AH P"
-  expect say(file, ["déjà"]) is none
+  expect say(file, ["déjà"]) == "D EY JH AA"
 }
 
 type Encoding = utf8 | latin1 | utf16_le | utf16_be

@@ -6,6 +6,7 @@ import io
 import ./commands { Command }
 import ./costs { Costs, Distance }
 import ./lexicon { Lexicon }
+import ./lines
 import ./report
 import ./search
 import ./sounds { Alphabet }
@@ -36,7 +37,7 @@ type Inputs { commands: List<Command>, lexicon: Lexicon, costs: Costs, alphabet:
 // Passes each line and its number to `handle`, and says where any problem is.
 fn read_lines(
   file: cli.File,
-  handle: fn([u8], Int) fails commands.Problem | costs.Problem | lexicon.Problem,
+  handle: fn([u8], Int) fails commands.Problem | costs.Problem | lexicon.Problem | lines.Problem,
 ) {
   var line_number = 0
   io.reader(file.path()).each_line(line => {
@@ -47,6 +48,7 @@ fn read_lines(
       commands.Problem(problem) => problem.message
       costs.Problem(problem) => problem.message
       lexicon.Problem(problem) => problem.message
+      lines.Problem(problem) => problem.message
       io.Error(cause) => fail BadInput { message: "{file}: {cause.reason}" }
     }
 
