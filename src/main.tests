@@ -189,6 +189,19 @@ test "a list in Latin-1 is refused, so its pronunciations aren't lost" with scen
   })
 }
 
+test "a byte-order mark between two joined lists doesn't hide a collision" with scenarios {
+  with_commands("lime | * | deletes\nred | * | harmless", () => {
+    write_file("words", "{pronunciations}\n\u{feff}lime R EH D")
+    expect run_command(everything).stdout.contains("\"red\" everywhere, at distance 0.00")
+  })
+}
+
+test "nor does a zero-width space in an application's name" with scenarios {
+  with_commands("write | mail\u{200b} | sends\nright | mail | harmless", () => {
+    expect run_command(everything).stdout.contains("\"right\" in mail, at distance 0.00")
+  })
+}
+
 test "a second file of costs doesn't silently replace the first" with scenarios {
   with_commands("line | * | deletes\nlime | * | harmless", () => {
     write_file("mine", "T D 0.3")
