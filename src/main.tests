@@ -394,3 +394,27 @@ test "every line of the report agrees with the model" (seed: u64) with scenarios
     world.expect_report(run_command("{everything} -d {model.decimal(world.limit)}"))
   })
 }
+
+// A byte-order mark, a zero-width space, a soft hyphen, a word joiner and a left-to-right mark.
+const invisible = ['\u{feff}', '\u{200b}', '\u{ad}', '\u{2060}', '\u{200e}']
+
+fn sprinkle_invisible(file: Str, edit rng: Rng) -> Text {
+  var sprinkled = ""
+  for char in file.chars {
+    if rng.below(10) == 0 { sprinkled.push_char(invisible[rng.below(invisible.size)]) }
+    sprinkled.push_char(char)
+  }
+
+  sprinkled
+}
+
+test "files that look the same give the same report" (seed: u64) with scenarios {
+  set_time_limit(120s)
+  var rng = random.new(seed)
+  world = draw_world(edit rng)
+  with_commands(sprinkle_invisible(world.commands_file(), edit rng), () => {
+    write_file("words", sprinkle_invisible(";;;\n{world.words_file()}", edit rng))
+    write_file("costs", sprinkle_invisible("# guesses\n{world.prices.file()}", edit rng))
+    world.expect_report(run_command("{everything} -d {model.decimal(world.limit)}"))
+  })
+}
