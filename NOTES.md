@@ -25,6 +25,7 @@ SPEC.md is a brief. These are the readings that were chosen, for the owner to co
 - A sound that ends one word and begins the next counts twice, as in "left tab".
 - Stress marks (a final 0, 1 or 2 on a sound) are ignored.
 - In a word or a sound's name, accents count, but not whether one was typed as one character or two.
+- Invisible characters, such as a byte-order mark, a zero-width space or a soft hyphen, are ignored wherever they are in the three files.
 - An unchecked command isn't compared at all, either alone or as half of a pair.
 - A phrase's words are split only at spaces, and punctuation is part of a word. Any Unicode space counts, such as a no-break space, both there and before a comment.
 - Only `-p` can be repeated. A second `-c` or `-d` is refused.
