@@ -202,6 +202,12 @@ test "nor does a zero-width space in an application's name" with scenarios {
   })
 }
 
+test "commands whose lines end in CR alone aren't taken for one long comment" with scenarios {
+  with_commands("# mine\rwrite | * | sends\rright | * | harmless\r", () => {
+    expect run_command(everything) == refusal("commands: line 1: lines have to end in LF or CR LF")
+  })
+}
+
 test "a second file of costs doesn't silently replace the first" with scenarios {
   with_commands("line | * | deletes\nlime | * | harmless", () => {
     write_file("mine", "T D 0.3")
