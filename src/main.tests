@@ -208,6 +208,27 @@ test "commands whose lines end in CR alone aren't taken for one long comment" wi
   })
 }
 
+// Unicode's other line breaks: CR, vertical tab, form feed, next line, and the two separators.
+const odd_breaks = ['\r', '\u{b}', '\u{c}', '\u{85}', '\u{2028}', '\u{2029}']
+
+test "in every file, any other line break is refused unless it hides nothing" with scenarios {
+  (file, line) =
+    each(("commands", "lime | * | sends"), ("words", "lime L AY M"), ("costs", "M N 0.3"))
+  odd = each(odd_breaks)
+  with_commands("lime | * | sends", () => {
+    write_file(file, "{line}\n")
+    expected = run_command(everything)
+    expect expected.exit_code == 0
+    write_file(file, "{odd}\n{odd}{line}{odd}\r\n")
+    expect run_command(everything) == expected
+
+    for earlier in [line, "# mine", ";;; mine"] {
+      write_file(file, "\n{earlier}{odd}{line}\n")
+      expect run_command(everything) == refusal("{file}: line 2: lines have to end in LF or CR LF")
+    }
+  })
+}
+
 test "a second file of costs doesn't silently replace the first" with scenarios {
   with_commands("line | * | deletes\nlime | * | harmless", () => {
     write_file("mine", "T D 0.3")
