@@ -33,4 +33,5 @@ SPEC.md is a brief. These are the readings that were chosen, for the owner to co
 - A sound that's in the costs but in no pronunciation gets a warning on standard error, and doesn't change the exit code.
 - The report's list of applications counts the commands that name each one, so that a misspelled name stands out.
 - In a pronunciation list, a line that begins with `;;;` is a comment.
+- Lines end in LF or CR LF. Any other line break with text on both sides, such as CR alone, makes a bad line.
 - A line that isn't UTF-8 is a bad line, even if it's a comment. The one exception is the word DÉJÀ, which CMUdict 0.7b spells in Latin-1.

@@ -4,6 +4,7 @@ import ./comments
 
 pub table Problem | message: LogLine {
   not_utf8        | "the line isn't UTF-8"
+  odd_break       | "lines have to end in LF or CR LF"
 }
 
 // What a line says, without its comment. Invisible characters are dropped, since they would set
@@ -14,5 +15,12 @@ pub fn content(line: [u8]) -> Text {
   // UTF-16 can pass for UTF-8, but for its zero bytes.
   if line.has(0) { fail Problem.not_utf8 }
   visible = unicode.split_where(text, unicode.is_default_ignorable).join("")
+
+  // An editor may show what follows as a line of its own, which would be lost in this one.
+  if unicode.split_where(unicode.trim(visible), is_odd_break).size > 1 { fail Problem.odd_break }
   comments.strip(visible)
+}
+
+fn is_odd_break(char: Char) -> Bool {
+  char is '\r' | '\u{b}' | '\u{c}' | '\u{85}' | '\u{2028}' | '\u{2029}'
 }
