@@ -109,3 +109,19 @@ test "a pair may be one command twice, and may break inside a word's second pron
   ]
   expect findings(entries, 0) == [(1, 0, [0, 1, 1])]
 }
+
+test "phrases that many applications repeat aren't joined across applications" {
+  var alphabet = Alphabet.new(), words = Lexicon.new(), listed = List<commands.Command>()
+  for line in ["go G OW", "up AH P"] { words.add_line(line, edit alphabet) }
+  for application in 0..20 {
+    for phrase in ["go up", "go", "up"] {
+      line = "{phrase} | app{application} | harmless"
+      listed.push(commands.parse_line(line, listed.size) else panic("the line isn't blank"))
+    }
+  }
+
+  spoken = vocabulary.pronounce(listed, words).spoken
+  forward = spoken.map(one => one.lattice)
+  backward = forward.map(lattice => lattice.reversed())
+  expect candidates(0, forward, backward, Costs.new(), 0).size == 1
+}
