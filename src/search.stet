@@ -155,6 +155,11 @@ fn confirm(
     every others in listed { is_compared(at, others, spoken.size) }
   }
 
+  // Applications often repeat each other's phrases. Candidates that mixed them would fill memory.
+  proved require every at, listed in close {
+    every others in listed { can_be_active_together(spoken[at], pick(spoken, others)) }
+  }
+
   claim every at, listed in close { has_each(result, listed, spoken, at, costs, limit) }
   claim every collision in result { is_genuine(collision, spoken, costs, limit) }
 
