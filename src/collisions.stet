@@ -96,19 +96,32 @@ pub fn between(
     result is some(collision) and collision.distance == 0
   }
 
+  scope = try common_scope(command, sounds_like)
+  distance = alignment.distance(command.lattice, run_together(sounds_like), costs)
+  if distance > limit { return none }
+  Collision { command, sounds_like, scope, distance }
+}
+
+// Returns where they're all active, or none if they never are together.
+pub fn common_scope(command: Spoken, others: [read Spoken]) -> Scope? {
+  claim (result is not none) == can_be_active_together(command, others)
+  claim if result is some(common) {
+    every application: Text {
+      is_active(common, application) == all_active(command, others, application)
+    }
+  }
+
   var scope = command.command.scope
-  for at, other in sounds_like {
+  for at, other in others {
     invariant every application: Text {
-      is_active(scope, application) == all_active(command, sounds_like[..at], application)
+      is_active(scope, application) == all_active(command, others[..at], application)
     }
 
     scope = try scopes.shared(scope, other.command.scope)
   }
 
   prove is_active(scope, if scope is :only(applications) { applications[0] } else { "" })
-  distance = alignment.distance(command.lattice, run_together(sounds_like), costs)
-  if distance > limit { return none }
-  Collision { command, sounds_like, scope, distance }
+  scope
 }
 
 fn run_together(spoken: [read Spoken]) -> Lattice {

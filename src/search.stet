@@ -128,15 +128,8 @@ pub fn find_collisions(spoken: [Spoken], costs: Costs, limit: Distance) -> List<
 
   forward = spoken.map(one => one.lattice)
   backward = forward.map(lattice => lattice.reversed())
-  close = parallel.filled_by(spoken.size, at => candidates(at, forward, backward, costs, limit))
-  prove every at in 0..spoken.size {
-    every others: [Size] {
-      if collide(spoken, at, others, costs, limit) { close[at].has(others) }
-    }
-  } by {
-    lattices_are_close(spoken, at, others, costs, limit)
-  }
-
+  close =
+    parallel.filled_by(spoken.size, at => candidates(at, spoken, forward, backward, costs, limit))
   var found = confirm(close, spoken, costs, limit)
   collisions.rank(edit found)
   found
@@ -170,9 +163,7 @@ fn confirm(
       invariant has_each(found, close[at][..position], spoken, at, costs, limit)
       invariant every collision in found { is_genuine(collision, spoken, costs, limit) }
 
-      var others = List<read Spoken>()
-      for index in indexes { others.push(spoken[index]) }
-      prove others == pick(spoken, indexes)
+      others = commands_at(indexes, spoken)
       if collisions.between(command, others, costs, limit) is some(collision) {
         found.push(collision)
       }
@@ -182,9 +173,87 @@ fn confirm(
   found
 }
 
-// Lists the later commands, and the pairs of any others, that sound like the one at `at`.
+fn commands_at(indexes: [Size], spoken: [Spoken]) -> List<read Spoken> {
+  from spoken
+  proved require every index in indexes { index < spoken.size }
+  claim result == pick(spoken, indexes)
+
+  var picked = List<read Spoken>()
+  for index in indexes { picked.push(spoken[index]) }
+  picked
+}
+
+fn share_an_application(at: Size, others: [Size], spoken: [Spoken]) -> Bool {
+  proved require at < spoken.size and every index in others { index < spoken.size }
+  claim result == can_be_active_together(spoken[at], pick(spoken, others))
+
+  collisions.common_scope(spoken[at], commands_at(others, spoken)) is not none
+}
+
+// A command's rivals are the others that share an application with it.
+fn rivals_of(at: Size, spoken: [Spoken]) -> List<Size> {
+  proved require at < spoken.size
+  claim every index in result { index < spoken.size and index != at }
+  claim every index in 0..spoken.size {
+    if index != at and can_be_active_together(spoken[at], pick(spoken, [index])) {
+      result.has(index)
+    }
+  }
+
+  var rivals = List<Size>()
+  for index in 0..spoken.size {
+    if index != at and share_an_application(at, [index], spoken) { rivals.push(index) }
+  }
+
+  rivals
+}
+
+// Lists the later commands, and the pairs of any others, that could collide with the one at `at`.
 fn candidates(
   at: Size,
+  spoken: [Spoken],
+  forward: [Lattice],
+  backward: [Lattice],
+  costs: Costs,
+  limit: Distance,
+) -> List<List<Size>> {
+  proved require at < spoken.size and forward.size == spoken.size and backward.size == spoken.size
+  proved require every index, lattice in forward {
+    lattice == spoken[index].lattice and mirrors(backward[index], lattice)
+  }
+
+  claim every others in result {
+    is_compared(at, others, spoken.size)
+      and can_be_active_together(spoken[at], pick(spoken, others))
+  }
+
+  claim every others: [Size] {
+    if collide(spoken, at, others, costs, limit) { result.has(others) }
+  }
+
+  rivals = rivals_of(at, spoken)
+  alike = alike_in_sound(at, rivals, forward, backward, costs, limit)
+  prove every others: [Size] {
+    if collide(spoken, at, others, costs, limit) { alike.has(others) }
+  } by {
+    lattices_are_close(spoken, at, others, costs, limit)
+    each_is_a_rival(spoken, at, others)
+    prove every index in others { rivals.has(index) }
+  }
+
+  // Two rivals may each share a different application with the command.
+  var kept = List<List<Size>>()
+  for others in alike {
+    if share_an_application(at, others, spoken) { kept.push(others) }
+  }
+
+  kept
+}
+
+// Lists the later rivals, and the pairs of any rivals, that sound like the command at `at`.
+fn alike_in_sound(
+  at: Size,
+  rivals: [Size],
   forward: [Lattice],
   backward: [Lattice],
   costs: Costs,
@@ -192,25 +261,28 @@ fn candidates(
 ) -> List<List<Size>> {
   proved require at < forward.size and backward.size == forward.size
   proved require every index, lattice in forward { mirrors(backward[index], lattice) }
+  proved require every index in rivals { index < forward.size and index != at }
   claim every others in result { is_compared(at, others, forward.size) }
   claim every later in at + 1..forward.size {
-    if is_close(forward[at], forward[later], costs, limit) { result.has([later]) }
+    if rivals.has(later) and is_close(forward[at], forward[later], costs, limit) {
+      result.has([later])
+    }
   }
 
   claim every first in 0..forward.size {
     every second in 0..forward.size {
-      if first != at
-          and second != at
+      if rivals.has(first)
+          and rivals.has(second)
           and is_close_to_pair(forward[at], forward[first], forward[second], costs, limit) {
         result.has([first, second])
       }
     }
   }
 
-  beginnings = beginnings_of(at, forward, costs, limit)
-  endings = endings_of(at, backward, costs, limit)
-  proof singles_are_beginnings(at, forward, beginnings, costs, limit)
-  proof pairs_meet(at, forward, backward, beginnings, endings, costs, limit)
+  beginnings = beginnings_of(at, rivals, forward, costs, limit)
+  endings = endings_of(at, rivals, backward, costs, limit)
+  proof singles_are_beginnings(at, rivals, forward, beginnings, costs, limit)
+  proof pairs_meet(at, rivals, forward, backward, beginnings, endings, costs, limit)
   join(at, beginnings, endings, forward[at].last_node(), limit)
 }
 
@@ -249,13 +321,21 @@ fn join(
   close
 }
 
-fn beginnings_of(at: Size, phrases: [Lattice], costs: Costs, limit: Distance) -> List<Part> {
+fn beginnings_of(
+  at: Size,
+  rivals: [Size],
+  phrases: [Lattice],
+  costs: Costs,
+  limit: Distance,
+) -> List<Part> {
   proved require at < phrases.size
-  claim are_parts_of(at, phrases, result) and has_all_beginnings(at, phrases, result, costs, limit)
+    and every index in rivals { index < phrases.size and index != at }
+  claim are_parts_of(at, phrases, result)
+    and has_all_beginnings(at, rivals, phrases, result, costs, limit)
 
   var parts = List<Part>()
-  for index, phrase in phrases {
-    if index == at { continue }
+  for index in rivals {
+    phrase = phrases[index]
     distances = alignment.distances_to_beginnings(phrase, phrases[at], costs, limit) else continue
     parts.push(Part { index, distances })
   }
@@ -264,11 +344,19 @@ fn beginnings_of(at: Size, phrases: [Lattice], costs: Costs, limit: Distance) ->
 }
 
 // An ending is a beginning of the command played backward.
-fn endings_of(at: Size, backward: [Lattice], costs: Costs, limit: Distance) -> List<Part> {
+fn endings_of(
+  at: Size,
+  rivals: [Size],
+  backward: [Lattice],
+  costs: Costs,
+  limit: Distance,
+) -> List<Part> {
   proved require at < backward.size
-  claim are_parts_of(at, backward, result) and has_all_endings(at, backward, result, costs, limit)
+    and every index in rivals { index < backward.size and index != at }
+  claim are_parts_of(at, backward, result)
+    and has_all_endings(at, rivals, backward, result, costs, limit)
 
-  var endings = beginnings_of(at, backward, costs, limit)
+  var endings = beginnings_of(at, rivals, backward, costs, limit)
   spec beginnings = endings
   for edit ending in endings { ending.distances.reverse() }
   prove endings.size == beginnings.size and every k, ending in endings {

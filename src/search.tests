@@ -123,5 +123,5 @@ test "phrases that many applications repeat aren't joined across applications" {
   spoken = vocabulary.pronounce(listed, words).spoken
   forward = spoken.map(one => one.lattice)
   backward = forward.map(lattice => lattice.reversed())
-  expect candidates(0, forward, backward, Costs.new(), 0).size == 1
+  expect candidates(0, spoken, forward, backward, Costs.new(), 0).size == 1
 }

@@ -55,6 +55,7 @@ spec fn has_part(parts: [Part], index: Int, node: Int, hundredths: Int) -> Bool 
 
 spec fn has_all_beginnings(
   at: Size,
+  rivals: [Size],
   phrases: [Lattice],
   parts: [Part],
   costs: Costs,
@@ -64,7 +65,7 @@ spec fn has_all_beginnings(
     every node in 0..phrases[at].arcs_into.size {
       every theirs: [Sound] {
         every ours: [Sound] {
-          if index != at
+          if rivals.has(index)
               and phrase.has_path(theirs)
               and leads_to(phrases[at].arcs_into, node, ours)
               and edit_distance(theirs, ours, costs) <= limit.units {
@@ -78,6 +79,7 @@ spec fn has_all_beginnings(
 
 spec fn has_all_endings(
   at: Size,
+  rivals: [Size],
   backward: [Lattice],
   parts: [Part],
   costs: Costs,
@@ -87,7 +89,7 @@ spec fn has_all_endings(
     every node in 0..backward[at].arcs_into.size {
       every theirs: [Sound] {
         every ours: [Sound] {
-          if index != at
+          if rivals.has(index)
               and phrase.has_path(theirs)
               and leads_to(backward[at].arcs_into, node, ours)
               and edit_distance(theirs, ours, costs) <= limit.units {
@@ -106,14 +108,15 @@ spec fn has_all_endings(
 
 proof fn singles_are_beginnings(
   at: Size,
+  rivals: [Size],
   forward: [Lattice],
   beginnings: [Part],
   costs: Costs,
   limit: Distance,
 ) {
-  require has_all_beginnings(at, forward, beginnings, costs, limit)
+  require has_all_beginnings(at, rivals, forward, beginnings, costs, limit)
   claim every later in at + 1..forward.size {
-    if is_close(forward[at], forward[later], costs, limit) {
+    if rivals.has(later) and is_close(forward[at], forward[later], costs, limit) {
       has_part(beginnings, later, forward[at].last_node(), limit.units)
     }
   }
@@ -143,6 +146,7 @@ spec fn have_meeting(
 
 proof fn pairs_meet(
   at: Size,
+  rivals: [Size],
   forward: [Lattice],
   backward: [Lattice],
   beginnings: [Part],
@@ -152,12 +156,12 @@ proof fn pairs_meet(
 ) {
   require backward.size == forward.size,
     every index, lattice in forward { mirrors(backward[index], lattice) }
-  require has_all_beginnings(at, forward, beginnings, costs, limit)
-  require has_all_endings(at, backward, endings, costs, limit)
+  require has_all_beginnings(at, rivals, forward, beginnings, costs, limit)
+  require has_all_endings(at, rivals, backward, endings, costs, limit)
   claim every first in 0..forward.size {
     every second in 0..forward.size {
-      if first != at
-          and second != at
+      if rivals.has(first)
+          and rivals.has(second)
           and is_close_to_pair(forward[at], forward[first], forward[second], costs, limit) {
         have_meeting(beginnings, endings, first, second, limit)
       }
@@ -261,4 +265,10 @@ proof fn lattices_are_close(
       prove every cut in 0..=theirs.size { theirs[..cut] + theirs[cut..] == theirs }
     }
   }
+}
+
+proof fn each_is_a_rival(spoken: [Spoken], at: Int, others: [Size]) {
+  require is_compared(at, others, spoken.size)
+  require can_be_active_together(spoken[at], pick(spoken, others))
+  claim every index in others { can_be_active_together(spoken[at], pick(spoken, [index])) }
 }
