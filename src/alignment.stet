@@ -127,8 +127,10 @@ pub fn align(said: Lattice, heard: Lattice, costs: Costs) -> List<Column> {
   rows = all_rows(said, heard, costs)
   var columns = List<Column>(), i = said.last_node(), j = heard.last_node()
   loop {
-    // The columns so far lead from the cell (i, j) to the end of both phrases.
+    // The columns so far lead from the cell (i, j) to the end of what's said.
     invariant completes(said, i, said_in(columns.reversed()))
+
+    // The same holds on the side that's heard.
     invariant completes(heard, j, heard_in(columns.reversed()))
     invariant rows[i][j].units + total_cost(columns)
       == rows[said.last_node()][heard.last_node()].units

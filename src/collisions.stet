@@ -120,7 +120,6 @@ pub fn common_scope(command: Spoken, others: [read Spoken]) -> Scope? {
     scope = try scopes.shared(scope, other.command.scope)
   }
 
-  prove is_active(scope, if scope is :only(applications) { applications[0] } else { "" })
   scope
 }
 
