@@ -59,7 +59,7 @@ All three are UTF-8 text, in which case doesn't matter, and a `#` at the start o
 These hold for any commands, pronunciations, costs and `-d`, once they've been read. They're about a run that finishes, and don't rule out a crash or running out of memory.
 
 **The search**
-- No collision is missed. Take a checked command, and another one or a pair of others, all active in one application. If any way to say them is within the distance, the search finds that collision.
+- No collision with a single command is missed. Take a checked command, and another one or a pair of others, all active in one application. If any way to say them is within the distance, the search finds that collision. Two pairs aren't compared, and nor are runs of three.
 - If they can be said with identical sounds, it's found at distance zero, wherever the word breaks fall.
 - Nothing else is found. Each collision's commands are all active in some one application, and its distance is within the limit.
 - Each distance is exact. Some listed pronunciations are that far apart, and none are closer. src/mistakes.stet defines how far apart two sequences of sounds are.
@@ -67,7 +67,7 @@ These hold for any commands, pronunciations, costs and `-d`, once they've been r
 
 **Words and costs**
 - A command is set aside as unchecked exactly when one of its words has no pronunciation. Every other command is compared in just the pronunciations that are listed for its words.
-- A later line or list never takes away a word's pronunciation.
+- Reading a line of pronunciations never takes an earlier one away. That it adds the new one, and that every list is read, is only tested.
 - A mistake has the cost that was read for it, or else 1, and costs the same in both directions. The right sound costs nothing.
 
 **The report**
@@ -82,4 +82,4 @@ The generated tests compare the program with a slow model that tries every combi
 - The text of each entry in the report: the headings' words, the phrases, the table of sounds and the totals.
 - That no collision is found twice, that no heading or unknown word is repeated, and that ties go in the order of their lines.
 - The other exit codes, and the messages for bad input.
-- Speed. With a list of 135,000 words on four cores, 500 commands took 0.2 s and 5,000 took 10 s. The time grows with the square of the number of commands.
+- Speed. With a list of 135,000 words on four cores, 500 commands took 0.2 s and 5,000 took 8 s. The same 100 commands in each of 80 applications took 1 s. The time grows with the square of the number of commands, and faster if a large `-d` lets most pairs collide.
