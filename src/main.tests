@@ -180,6 +180,27 @@ test "bad input is refused, with its file and line" with scenarios {
   })
 }
 
+fn unaccepted(file: Str, line_number: Int, sound: Str) -> CommandResult {
+  refusal("{file}: line {line_number}: {sound} isn't an accepted sound (see --help)")
+}
+
+test "a mistyped sound in a pronunciation is refused, so its collision isn't lost" with scenarios {
+  (sounds, slip) = each(("JHH EH T", "JHH"), ("JH EH T# mine", `"T#"`), ("1.0 JH EH T", "1.0"))
+  with_commands("git | * | sends\njet | * | harmless\n", () => {
+    write_file("words", "jet JH EH1 T\ngit {sounds}\n")
+    write_file("costs", "")
+    expect run_command("{everything} -d 0.5") == unaccepted("words", 2, slip)
+  })
+}
+
+test "so is one in the costs" with scenarios {
+  with_commands("send | mail | sends\nsent | * | harmless\n", () => {
+    write_file("words", "send S EH1 N D\nsent S EH1 N T\n")
+    write_file("costs", "T DD 0.3\n")
+    expect run_command("{everything} -d 0.5") == unaccepted("costs", 1, "DD")
+  })
+}
+
 test "a list in Latin-1 is refused, so its pronunciations aren't lost" with scenarios {
   with_commands("café | * | sends\ncopy | * | harmless", () => {
     write_file("more", "café K AE F EY\ncopy K AA P IY")
