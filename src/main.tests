@@ -181,11 +181,12 @@ test "bad input is refused, with its file and line" with scenarios {
 }
 
 fn unaccepted(file: Str, line_number: Int, sound: Str) -> CommandResult {
-  refusal("{file}: line {line_number}: {sound} isn't an accepted sound (see --help)")
+  message: LogLine = "line {line_number}: {sound} isn't an accepted sound (see --help)"
+  refusal("{file}: {message}")
 }
 
 test "a mistyped sound in a pronunciation is refused, so its collision isn't lost" with scenarios {
-  (sounds, slip) = each(("JHH EH T", "JHH"), ("JH EH T# mine", `"T#"`), ("1.0 JH EH T", "1.0"))
+  (sounds, slip) = each(("JHH EH T", "JHH"), ("JH EH T# mine", "T#"), ("1.0 JH EH T", "1.0"))
   with_commands("git | * | sends\njet | * | harmless\n", () => {
     write_file("words", "jet JH EH1 T\ngit {sounds}\n")
     write_file("costs", "")
@@ -465,4 +466,71 @@ test "files that look the same give the same report" (seed: u64) with scenarios 
     write_file("costs", sprinkle_invisible("# guesses\n{world.prices.file()}", edit rng))
     world.expect_report(run_command("{everything} -d {model.decimal(world.limit)}"))
   })
+}
+
+const cmudict_sounds = """
+  AA AE AH AO AW AY B CH D DH EH ER EY F G HH IH IY JH K L M N NG OW OY P R S SH T TH UH UW V W Y Z ZH
+  """
+
+// One of CMUdict's sounds, which half of the time has a character changed, added or left out.
+fn draw_sound(edit rng: Rng) -> Text {
+  names = cmudict_sounds.words().list()
+  var chars = names[rng.below(names.size)].char_list()
+  strays = "ABCDEFGHIJKLMNOPQRSTUVWXYZ3.;ə".char_list()
+  stray = strays[rng.below(strays.size)]
+  match rng.below(6) {
+    0 => chars[rng.below(chars.size)] = stray
+    1 => chars.insert(rng.below(chars.size + 1), stray)
+    2 if chars.size > 1 => _ = chars.remove(rng.below(chars.size))
+    else => {}
+  }
+
+  chars.map(char => "{char}").join("")
+}
+
+// Returns the new file, and the line's number in it.
+fn insert_line(file: Str, line: Str, edit rng: Rng) -> (Text, Int) {
+  var lines = file.lines()
+  at = rng.below(lines.size + 1)
+  lines.insert(at, line)
+  (lines.join("\n"), at + 1)
+}
+
+test "wherever a sound is written, there's a report only if it's an accepted one" (seed: u64)
+    with scenarios {
+  set_time_limit(120s)
+  var rng = random.new(seed)
+  world = draw_world(edit rng)
+  sound = draw_sound(edit rng)
+  written = "{if rng.below(2) == 0 { sound } else { sound.lower_ascii() }}{["", "0", "1", "2"][rng.below(4)]}"
+  places = [
+    ("words", "spare {written} M"),
+    ("words", "spare(2) M N {written}"),
+    ("more", "spare M {written} T"),
+    ("costs", "{written} OY 0.5"),
+    ("costs", "OY {written} 0.5"),
+  ]
+
+  with_commands(
+    world.commands_file(),
+    () => for (file, line) in places {
+      if file == "costs" and sound == "OY" { continue }  // It can't be confused with itself.
+      files = [
+        ("words", world.words_file()),
+        ("more", "every {cmudict_sounds}"),
+        ("costs", world.prices.file()),
+      ]
+      for (name, text) in files { write_file(name, text) }
+      (_, original) = files.first_where(((name, _)) => name == file) else panic("it's listed")
+      (changed, line_number) = insert_line(original, line, edit rng)
+      write_file(file, changed)
+
+      outcome = run_command("{everything} -p more -d {model.decimal(world.limit)}")
+      if cmudict_sounds.words().has(sound) {
+        world.expect_report(outcome)
+      } else {
+        expect outcome == unaccepted(file, line_number, written)
+      }
+    },
+  )
 }
