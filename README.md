@@ -50,6 +50,10 @@ All three are UTF-8 text, in which case doesn't matter, and a `#` at the start o
     read     R IY1 D
     read(2)  R EH1 D
 
+Only CMUdict's 39 sounds are accepted, here and in the costs, with or without a stress mark. Any other makes a bad line, even in a word that no command uses.
+
+    AA AE AH AO AW AY B CH D DH EH ER EY F G HH IH IY JH K L M N NG OW OY P R S SH T TH UH UW V W Y Z ZH
+
 **Costs** (`-c`) have two sounds, and a cost from 0 to 1 for hearing either as the other. A dash stands for a dropped or added sound. Any mistake that isn't listed costs 1.
 
     M N 0.3

@@ -16,7 +16,7 @@ import ./vocabulary
 // Exits with 0 if all is clear, 1 if there's a collision or an unchecked word, and 2 for bad input.
 data Options {
   commands: cli.File,          // lines such as: send it | mail, chat | sends
-  pronunciations: Files,       // lines such as: send S EH N D
+  pronunciations: Files,       // lines such as: send S EH N D, in CMUdict's sounds
   costs: cli.File,             // lines such as: M N 0.3
   max_distance: Distance = 1,  // the furthest apart to report, where one unrelated sound is 1
 }
@@ -37,7 +37,10 @@ type Inputs { commands: List<Command>, lexicon: Lexicon, costs: Costs, alphabet:
 // Passes each line and its number to `handle`, and says where any problem is.
 fn read_lines(
   file: cli.File,
-  handle: fn([u8], Int) fails commands.Problem | costs.Problem | lexicon.Problem | lines.Problem,
+  handle: fn(
+    [u8],
+    Int,
+  ) fails commands.Problem | costs.Problem | lexicon.Problem | lines.Problem | sounds.Unaccepted,
 ) {
   var line_number = 0
   io.reader(file.path()).each_line(line => {
@@ -49,6 +52,7 @@ fn read_lines(
       costs.Problem(problem) => problem.message
       lexicon.Problem(problem) => problem.message
       lines.Problem(problem) => problem.message
+      sounds.Unaccepted(slip) => slip.message()
       io.Error(cause) => fail BadInput { message: "{file}: {cause.reason}" }
     }
 
@@ -56,8 +60,8 @@ fn read_lines(
   }
 }
 
-// A misspelled sound in the costs would silently hide the collisions that its line was meant to
-// find.
+// A slip in the costs may still be an accepted sound, and would silently hide the collisions that
+// its line was meant to find.
 fn warn_of_unused(names: [Text]) {
   if names.is_empty() { return }
   Log.line("soundalike: warning: the costs name sounds that no word has: {names.join(" ")}")

@@ -151,10 +151,10 @@ test "a control character in the input doesn't reach the terminal" with scenario
 
 test "a sound that's only in the costs gets a warning" with scenarios {
   with_commands("", () => {
-    write_file("costs", "M NN 0.3\nM N 0.3\nzh - 0.5")
+    write_file("costs", "M NG 0.3\nM N 0.3\nzh - 0.5")
     expect run_command(everything) == CommandResult {
       stdout: "0 collisions among 0 checked commands, with 0 unchecked.\n",
-      stderr: "soundalike: warning: the costs name sounds that no word has: \"NN ZH\"\n",
+      stderr: "soundalike: warning: the costs name sounds that no word has: \"NG ZH\"\n",
     }
   })
 }
@@ -181,8 +181,7 @@ test "bad input is refused, with its file and line" with scenarios {
 }
 
 fn unaccepted(file: Str, line_number: Int, sound: Str) -> CommandResult {
-  message: LogLine = "line {line_number}: {sound} isn't an accepted sound (see --help)"
-  refusal("{file}: {message}")
+  refusal("{file}: line {line_number}: \"{sound}\" isn't an accepted sound (see --help)")
 }
 
 test "a mistyped sound in a pronunciation is refused, so its collision isn't lost" with scenarios {
@@ -471,6 +470,18 @@ test "files that look the same give the same report" (seed: u64) with scenarios 
 const cmudict_sounds = """
   AA AE AH AO AW AY B CH D DH EH ER EY F G HH IH IY JH K L M N NG OW OY P R S SH T TH UH UW V W Y Z ZH
   """
+
+test "of all the names of one or two letters, just CMUdict's 39 are accepted" {
+  letters = "ABCDEFGHIJKLMNOPQRSTUVWXYZ".char_list().map(letter => "{letter}")
+  names = letters.flat_map(first => [first] + letters.map(second => first + second))
+  var alphabet = Alphabet.new(), accepted = List<Text>()
+  for name in names {
+    _ = alphabet.sound(name) catch _ { continue }
+    accepted.push(name)
+  }
+
+  expect accepted.size == 39 and accepted.join(" ") == cmudict_sounds
+}
 
 // One of CMUdict's sounds, which half of the time has a character changed, added or left out.
 fn draw_sound(edit rng: Rng) -> Text {

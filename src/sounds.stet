@@ -6,22 +6,39 @@ pub type Sound = Size
 // What a dropped sound is heard as, and what an added one is heard in place of.
 pub const silence: Sound = 0
 
-// Every sound that the input files have named so far.
-pub type Alphabet {
-  names: List<Text> = ["-"],
-  numbers: Map<Text, Sound> = Map.of_pairs([("-", silence)]),  // by `unicode.name_key`
+const cmudict_names = """
+  AA AE AH AO AW AY B CH D DH EH ER EY F G HH IH IY JH K L M N NG OW OY P R S SH T TH UH UW V W Y Z ZH
+  """
+
+// The sounds that the pronunciations and the costs may name. Any other is taken to be a slip.
+pub type Accepted { keys: Set<Text> = Set() }
+
+pub type Unaccepted { written: Text }
+
+pub fn Unaccepted.message(self) -> LogLine { "{@written} isn't an accepted sound (see --help)" }
+
+pub fn Accepted.cmudict() -> Accepted {
+  Accepted { keys: Set.of(cmudict_names.words().map(key_of)) }
 }
 
-pub fn Alphabet.new() -> Alphabet { Alphabet {} }
+// Every sound that the pronunciations and the costs have named so far.
+pub type Alphabet {
+  accepted: Accepted,
+  names: List<Text> = ["-"],
+  numbers: Map<Text, Sound> = Map.of_pairs([("-", silence)]),  // by `key_of`
+}
 
-// Ignores case and a final stress mark, so "AH0", "AH1" and "ah" are all one sound.
+pub fn Alphabet.new(take accepted: Accepted = Accepted.cmudict()) -> Alphabet {
+  Alphabet { accepted }
+}
+
 pub fn Alphabet.sound(edit self, written: Str) -> Sound {
-  name = without_stress(written)
-  key = unicode.name_key(name)
+  key = key_of(written)
   if @numbers.get(key) is some(known) { return known }
+  if not @accepted.keys.has(key) { fail Unaccepted { written } }
   sound = @names.size
   @numbers[key] = sound
-  @names.push(name.upper_ascii())
+  @names.push(without_stress(written).upper_ascii())
   sound
 }
 
@@ -30,13 +47,16 @@ pub fn Alphabet.name(self, sound: Sound) -> Str { @names[sound] }
 // In the order that they were first named.
 pub fn Alphabet.all_names(self) -> [Text] { @names }
 
+// Ignores case and a final stress mark, so "AH0", "AH1" and "ah" are all one sound.
+fn key_of(written: Str) -> Text { unicode.name_key(without_stress(written)) }
+
 fn without_stress(written: Str) -> Str {
   last = written.size - 1
   if last > 0 and written[last] is '0'..='2' { written[..last] } else { written }
 }
 
 test "case and stress don't make a different sound" {
-  var alphabet = Alphabet.new()
+  var alphabet = Alphabet.new(Accepted { keys: Set.of(["aa", "ah", "ah3", "0", "ə"]) })
   sound = alphabet.sound("AH0")
   expect alphabet.sound(each("AH", "AH1", "ah2")) == sound
   expect alphabet.name(sound) == "AH"
@@ -45,7 +65,7 @@ test "case and stress don't make a different sound" {
 }
 
 test "nor does the case of an accented letter, or how it was typed" {
-  var alphabet = Alphabet.new()
+  var alphabet = Alphabet.new(Accepted { keys: Set.of(["é", "e", "è", "ə"]) })
   sound = alphabet.sound("é")
   expect alphabet.sound(each("É", "e\u{301}", "E\u{301}1")) == sound
   expect alphabet.name(sound) == "é"

@@ -6,11 +6,13 @@ set -eu
 awk -v count="${COMMANDS:-5000}" '
   function below(n) { seed = seed * 16807 % 2147483647; return seed % n }
   function sounds(size,  text, i) {
-    for (i = 0; i < size; i++) text = text " " (i % 2 ? "V" below(15) "x1" : "C" below(24) "x")
+    for (i = 0; i < size; i++) text = text " " (i % 2 ? vowels[1 + below(15)] "1" : consonants[1 + below(24)])
     return text
   }
   BEGIN {
     seed = 1
+    split("AA AE AH AO AW AY EH ER EY IH IY OW OY UH UW", vowels, " ")
+    split("B CH D DH F G HH JH K L M N NG P R S SH T TH V W Y Z ZH", consonants, " ")
     for (n = 0; n < 135000; n++) {
       size = 2 + below(6)
       print "w" n sounds(size) > "words"
@@ -19,8 +21,8 @@ awk -v count="${COMMANDS:-5000}" '
     print "sendit S EH N D IH T\nsend S EH N D\nit IH T\nsand S AE N D" > "words"
 
     print "EH AE 0.3" > "costs"
-    for (n = 0; n < 23; n++) print "C" n "x C" n + 1 "x 0.3" > "costs"
-    for (n = 0; n < 14; n++) print "V" n "x V" n + 1 "x 0.4" > "costs"
+    for (n = 1; n < 24; n++) print consonants[n], consonants[n + 1], "0.3" > "costs"
+    for (n = 1; n < 15; n++) print vowels[n], vowels[n + 1], "0.4" > "costs"
 
     split("deletes sends edits harmless", effects, " ")
     for (n = 0; n < count; n++) {
