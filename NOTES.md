@@ -30,12 +30,12 @@ None.
 - An unchecked command isn't compared at all, either alone or as half of a pair.
 - A phrase's words are split only at spaces, and punctuation is part of a word. Any Unicode space counts, such as a no-break space, both there and before a comment.
 - Only `-p` can be repeated. A second `-c`, `-d` or `-s` is refused.
-- Only CMUdict's 39 sounds are accepted, or those that `-s` lists in their place. Any other makes a bad line, in the costs or in any pronunciation, even of a word that no command uses. A dash in the list of sounds is a bad line.
+- Only CMUdict's 39 sounds are accepted, or those that `-s` lists in their place. Any other makes a bad line, in the costs or in any pronunciation, even of a word that no command uses. A dash in the list of sounds is a bad line, and an empty list accepts no sound.
 - The commands file may declare its applications, once, before its first command. A command that names any other is then a bad line. `everywhere` is never an application's name.
 - A commands file with no commands is bad input. One whose commands are all unchecked is reported.
 - The first bad line stops the run, and nothing is reported. A cost for a sound against itself is a bad line, and so is a second, different cost for the same two sounds.
 - An accepted sound that's in the costs but in no pronunciation gets a warning on standard error, and doesn't change the exit code.
 - The report's list of applications counts the commands that name each one, so that a misspelled name stands out.
-- In a pronunciation list, a line that begins with `;;;` is a comment.
+- In a pronunciation list, a line that begins with `;;;` is a comment. In the other files, including the list of sounds, it isn't.
 - Lines end in LF or CR LF. Any other line break with text on both sides, such as CR alone, makes a bad line.
 - A line that isn't UTF-8 is a bad line, even if it's a comment. The one exception is the word DÉJÀ, which CMUdict 0.7b spells in Latin-1.

@@ -38,7 +38,7 @@ The distance is the least total cost of the sounds that have to be swapped, drop
 It exits with 0 if all is clear, 1 if there's a collision or an unchecked word, 2 for bad input, and 3 if the report couldn't be written.
 
 ## The files
-All three are UTF-8 text, in which case doesn't matter, and a `#` at the start of a word begins a comment.
+They're all UTF-8 text, in which case doesn't matter, and a `#` at the start of a word begins a comment.
 
 **Commands** have a phrase, the applications in which it's active, and its effect. `*` means every application, and an application's name has no spaces. The effect is `deletes`, `sends`, `edits` or `harmless`.
 
@@ -58,6 +58,11 @@ Only CMUdict's 39 sounds are accepted, here and in the costs, with or without a 
 
     M N 0.3
     T - 0.5
+
+**Sounds** (`-s`, optional) are for another notation, such as IPA. They're accepted in place of CMUdict's 39. Spaces or lines separate them, and a dash isn't allowed.
+
+    s n d t  # consonants
+    ɛ ə      # vowels
 
 ## What's proved
 These hold for any commands, pronunciations, costs and `-d`, once they've been read. They're about a run that finishes, and don't rule out a crash or running out of memory.

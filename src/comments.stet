@@ -1,4 +1,4 @@
-// Comments, which are written the same way in all three input files.
+// Comments, which are written the same way in all the input files.
 import unicode
 
 // A comment begins at a # that starts a word, so "c#" can be part of a phrase. Words

@@ -1,4 +1,4 @@
-// The lines of all three input files, as text.
+// The lines of all the input files, as text.
 import unicode
 import ./comments
 

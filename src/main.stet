@@ -1,6 +1,6 @@
-// soundalike COMMANDS --pronunciations FILE... --costs FILE [--max-distance N]
+// soundalike COMMANDS --pronunciations FILE... --costs FILE [--sounds FILE] [--max-distance N]
 //
-// Reads the three kinds of file, and prints the collisions among the commands.
+// Reads the input files, and prints the collisions among the commands.
 import cli
 import io
 import ./commands { Command }
@@ -9,15 +9,16 @@ import ./lexicon { Lexicon }
 import ./lines
 import ./report
 import ./search
-import ./sounds { Alphabet }
+import ./sounds { Accepted, Alphabet }
 import ./vocabulary
 
 // Finds voice commands that sound alike, and lists those that could delete or send something first.
 // Exits with 0 if all is clear, 1 if there's a collision or an unchecked word, and 2 for bad input.
 data Options {
   commands: cli.File,          // lines such as: send it | mail, chat | sends
-  pronunciations: Files,       // lines such as: send S EH N D, in CMUdict's sounds
+  pronunciations: Files,       // lines such as: send S EH N D
   costs: cli.File,             // lines such as: M N 0.3
+  sounds: cli.File?,           // the sounds to accept in place of CMUdict's 39, such as: s n d t
   max_distance: Distance = 1,  // the furthest apart to report, where one unrelated sound is 1
 }
 
@@ -27,6 +28,7 @@ Options is cli.Cli {
   commands as "COMMANDS",
   pronunciations as "-p --pronunciations FILE",
   costs as "-c --costs FILE",
+  sounds as "-s --sounds FILE",
   max_distance as "-d --max-distance N"
 }
 
@@ -40,7 +42,7 @@ fn read_lines(
   handle: fn(
     [u8],
     Int,
-  ) fails commands.Problem | costs.Problem | lexicon.Problem | lines.Problem | sounds.Unaccepted,
+  ) fails commands.Problem | costs.Problem | lexicon.Problem | lines.Problem | sounds.Problem,
 ) {
   var line_number = 0
   io.reader(file.path()).each_line(line => {
@@ -52,7 +54,7 @@ fn read_lines(
       costs.Problem(problem) => problem.message
       lexicon.Problem(problem) => problem.message
       lines.Problem(problem) => problem.message
-      sounds.Unaccepted(slip) => slip.message()
+      sounds.Problem(problem) => problem.message()
       io.Error(cause) => fail BadInput { message: "{file}: {cause.reason}" }
     }
 
@@ -67,13 +69,20 @@ fn warn_of_unused(names: [Text]) {
   Log.line("soundalike: warning: the costs name sounds that no word has: {names.join(" ")}")
 }
 
+fn read_sounds(listed: cli.File?) -> Accepted {
+  file = listed else return Accepted.cmudict()
+  var accepted = Accepted.new()
+  read_lines(file, (line, _) => accepted.add_line(line))
+  accepted
+}
+
 fn read_inputs(options: Options) -> Inputs {
   var listed = List<Command>(), words = Lexicon.new(), prices = Costs.new()
-  var alphabet = Alphabet.new()
   read_lines(options.commands, (line, line_number) => {
     if commands.parse_line(line, line_number) is some(command) { listed.push(command) }
   })
 
+  var alphabet = Alphabet.new(read_sounds(options.sounds))
   for file in options.pronunciations {
     read_lines(file, (line, _) => words.add_line(line, edit alphabet))
   }

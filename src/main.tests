@@ -201,6 +201,75 @@ test "so is one in the costs" with scenarios {
   })
 }
 
+// Runs a test on a machine whose sounds are written in IPA.
+fn with_ipa(sounds: [u8], scene: fn()) {
+  with_commands("send | * | sends\nsent | * | harmless\n", () => {
+    write_file("words", "send s ɛ n d\nsent s ɛ n t\n")
+    write_file("costs", "t d 0.3\n")
+    write_file("sounds", sounds)
+    scene()
+  })
+}
+
+test "a list of sounds allows another notation, and is read as the other files are" with scenarios {
+  stdout = """
+    COULD DELETE OR SEND SOMETHING
+
+    1. "send" sounds like "sent" everywhere, at distance 0.30
+       line 1, sends     S  ɛ  N  D
+       line 2, harmless  S  ɛ  N  T
+       cost                       0.3
+
+    1 collision among 2 checked commands, with 0 unchecked.
+
+    """
+  sounds = each(
+    "# consonants\ns n d t\nɛ ə  # vowels\n",
+    "\u{feff}S\tN\u{a0}D\u{200b}\r\n\r\nT Ɛ1",
+    "s n d t ɛ0 ɛ2 s\nS",
+  )
+  with_ipa(sounds, () => {
+    expect run_command("{everything} {each("-s", "--sounds")} sounds")
+      == CommandResult { exit_code: 1, stdout }
+  })
+}
+
+test "the listed sounds are accepted in place of CMUdict's, and not beside them" with scenarios {
+  with_ipa("s n d t ɛ ə # m", () => {
+    expect run_command(everything) == unaccepted("words", 1, "ɛ")
+    write_file("mine", "mend M ɛ n d")
+    expect run_command("{everything} -p mine -s sounds") == unaccepted("mine", 1, "M")
+    write_file("mine", "n - 0.5\nm n 0.3")
+    expect run_command("commands -p words -c mine -s sounds") == unaccepted("mine", 2, "m")
+
+    write_file("mine", "ə - 0.5")
+    outcome = run_command("commands -p words -c mine -s sounds")
+    expect outcome.exit_code == 1
+    expect outcome.stderr == "soundalike: warning: the costs name sounds that no word has: \"ə\"\n"
+
+    write_file("sounds", "# none")
+    expect run_command("{everything} -s sounds") == unaccepted("words", 1, "s")
+  })
+}
+
+test "a bad, missing or second list of sounds is refused" with scenarios {
+  with_ipa("s n d t ɛ", () => {
+    expect run_command("{everything} -s sounds -s sounds")
+      == refusal("--sounds was given twice (see --help)")
+    expect run_command("{everything} -s none") == refusal("none: no such file or folder")
+    bad_lines: [([u8], Str)] = [
+      ("ɛ - t", "- isn't a sound, and only has a meaning in the costs"),
+      ("-1", "- isn't a sound, and only has a meaning in the costs"),
+      ([0xe9], "the line isn't UTF-8"),
+      ("# vowels\rɛ", "lines have to end in LF or CR LF"),
+    ]
+    for (line, message) in bad_lines {
+      write_file("sounds", concat(["s n d t\n", line]))
+      expect run_command("{everything} -s sounds") == refusal("sounds: line 2: {message}")
+    }
+  })
+}
+
 test "a list in Latin-1 is refused, so its pronunciations aren't lost" with scenarios {
   with_commands("café | * | sends\ncopy | * | harmless", () => {
     write_file("more", "café K AE F EY\ncopy K AA P IY")

@@ -1,10 +1,20 @@
 // Speech sounds. The input files name them, and the rest of the program uses their numbers.
 import unicode
+import ./lines
 
 pub type Sound = Size
 
 // What a dropped sound is heard as, and what an added one is heard in place of.
 pub const silence: Sound = 0
+
+pub type Problem = unaccepted(Text) | dash
+
+pub fn Problem.message(self) -> LogLine {
+  match self {
+    :unaccepted(written) => "{written} isn't an accepted sound (see --help)"
+    :dash => "- isn't a sound, and only has a meaning in the costs"
+  }
+}
 
 const cmudict_names = """
   AA AE AH AO AW AY B CH D DH EH ER EY F G HH IH IY JH K L M N NG OW OY P R S SH T TH UH UW V W Y Z ZH
@@ -13,12 +23,19 @@ const cmudict_names = """
 // The sounds that the pronunciations and the costs may name. Any other is taken to be a slip.
 pub type Accepted { keys: Set<Text> = Set() }
 
-pub type Unaccepted { written: Text }
-
-pub fn Unaccepted.message(self) -> LogLine { "{@written} isn't an accepted sound (see --help)" }
+pub fn Accepted.new() -> Accepted { Accepted {} }
 
 pub fn Accepted.cmudict() -> Accepted {
   Accepted { keys: Set.of(cmudict_names.words().map(key_of)) }
+}
+
+// Reads a line such as "s n d t".
+pub fn Accepted.add_line(edit self, line: [u8]) {
+  for written in unicode.words(lines.content(line)) {
+    key = key_of(written)
+    if key == "-" { fail Problem.dash }
+    @keys.add(key)
+  }
 }
 
 // Every sound that the pronunciations and the costs have named so far.
@@ -35,7 +52,7 @@ pub fn Alphabet.new(take accepted: Accepted = Accepted.cmudict()) -> Alphabet {
 pub fn Alphabet.sound(edit self, written: Str) -> Sound {
   key = key_of(written)
   if @numbers.get(key) is some(known) { return known }
-  if not @accepted.keys.has(key) { fail Unaccepted { written } }
+  if not @accepted.keys.has(key) { fail Problem.unaccepted(written) }
   sound = @names.size
   @numbers[key] = sound
   @names.push(without_stress(written).upper_ascii())

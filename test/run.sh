@@ -29,6 +29,10 @@ printf 'write | * | edits\nright | mail | sends\n' > commands
 expect_exit 1 "$PROGRAM" commands -p words -c costs
 expect_text out '1. "write" sounds like "right" in mail, at distance 0.25'
 
+printf 'W R AY\n' > sounds
+expect_exit 2 "$PROGRAM" commands -p words -c costs -s sounds
+expect_text err 'words: line 1: "T" isn'
+
 if [ -c /dev/full ]; then
   expect_exit 3 sh -c '"$0" commands -p words -c costs > /dev/full' "$PROGRAM"
   expect_text err 'the report is incomplete'
