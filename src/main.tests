@@ -270,6 +270,28 @@ test "a bad, missing or second list of sounds is refused" with scenarios {
   })
 }
 
+fn undeclared(line_number: Int, name: Str) -> CommandResult {
+  refusal("commands: line {line_number}: \"{name}\" isn't a declared application")
+}
+
+const not_an_application = "everywhere isn't an application: a command has * for all of them"
+
+test "a mistyped application is refused, if the applications are declared" with scenarios {
+  with_commands("applications: mail, chat\nsend | mail | sends\nsent | mial | harmless\n", () => {
+    write_file("words", "send S EH1 N D\nsent S EH1 N T\n")
+    write_file("costs", "T D 0.3\n")
+    expect run_command(everything) == undeclared(3, "mial")
+  })
+}
+
+test "everywhere isn't taken for one more application" with scenarios {
+  with_commands("send | mail | sends\nsent | everywhere | harmless\n", () => {
+    write_file("words", "send S EH1 N D\nsent S EH1 N T\n")
+    write_file("costs", "T D 0.3\n")
+    expect run_command(everything) == refusal("commands: line 2: {not_an_application}")
+  })
+}
+
 test "a list in Latin-1 is refused, so its pronunciations aren't lost" with scenarios {
   with_commands("café | * | sends\ncopy | * | harmless", () => {
     write_file("more", "café K AE F EY\ncopy K AA P IY")
