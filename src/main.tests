@@ -375,8 +375,15 @@ test "the README's example" with scenarios {
 }
 
 // A drawn set of input files. Word n is spelled "wn", and those from `words.size` on aren't listed.
-// A command's line number is one more than its position.
-data World { words: List<Ways>, lines: List<Line>, prices: Prices, limit: Int }
+// The commands have a line each, after a declaration if `declared` isn't empty.
+data World {
+  words: List<Ways>,
+  lines: List<Line>,
+  prices: Prices,
+  limit: Int,
+  declared: List<Text> = [],
+}
+
 data Line { phrase: List<Size>, place: Place, effect: Effect }
 
 fn draw_world(edit rng: Rng) -> World {
@@ -395,7 +402,13 @@ fn draw_world(edit rng: Rng) -> World {
 fn Line.spelling(self) -> Text { @phrase.map(word => "w{word}").join(" ") }
 
 fn World.commands_file(self) -> Text {
-  @lines.map(line => "{line.spelling()} | {line.place.written} | {line.effect.name}\n").join("")
+  declaration = if @declared.is_empty() { "" } else { "applications: {@declared.join(", ")}\n" }
+  declaration
+    + @lines.map(line => "{line.spelling()} | {line.place.written} | {line.effect.name}\n").join("")
+}
+
+fn World.line_number(self, at: Int) -> Int {
+  if @declared.is_empty() { at + 1 } else { at + 2 }
 }
 
 fn World.words_file(self) -> Text {
@@ -426,7 +439,7 @@ fn World.findings(self) -> List<Finding> {
     .map(((rank, distance, positions)) => (rank, distance, positions.map(at => checked[at])))
 }
 
-fn World.label(self, at: Int) -> Text { "line {at + 1}, {@lines[at].effect.name}" }
+fn World.label(self, at: Int) -> Text { "line {@line_number(at)}, {@lines[at].effect.name}" }
 
 fn World.title(self, finding: Finding) -> Text {
   involved = finding.2.map(at => @lines[at])
@@ -633,6 +646,64 @@ test "wherever a sound is written, there's a report only if it's an accepted one
       } else {
         expect outcome == unaccepted(file, line_number, written)
       }
+    },
+  )
+}
+
+// The line and the name of the first application that the declaration lacks.
+fn World.first_undeclared(self) -> (Int, Text)? {
+  for at, line in @lines {
+    if line.place == :anywhere { continue }
+    for application in line.place.applications {
+      if not @declared.has(application.name) { return (@line_number(at), application.name) }
+    }
+  }
+
+  none
+}
+
+test "with a declaration, there's a report only if it has every application that's named" (
+  seed: u64,
+) with scenarios {
+  set_time_limit(120s)
+  var rng = random.new(seed)
+  var world = draw_world(edit rng)
+  names: List<Text> = ["editor", "mail", "shell", "mial", "edit", "shells"]
+  world.declared = names.filter(_ => rng.below(5) > 0) + ["unused"]
+  rng.shuffle(edit world.declared)
+  with_commands(world.commands_file(), () => {
+    write_file("words", world.words_file())
+    write_file("costs", world.prices.file())
+    outcome = run_command("{everything} -d {model.decimal(world.limit)}")
+    if world.first_undeclared() is some((line_number, name)) {
+      expect outcome == undeclared(line_number, name)
+    } else {
+      world.expect_report(outcome)
+    }
+  })
+}
+
+test "everywhere is refused in any case, at any place in any list" (
+  others: List<model.Application>,
+  seed: u64,
+) with scenarios {
+  var rng = random.new(seed)
+  var names = others.map(one => Text(one.name))
+  names.insert(
+    rng.below(names.size + 1),
+    ["everywhere", "Everywhere", "EVERY\u{ad}WHERE"][rng.below(3)],
+  )
+  list = names.join(", ")
+  files = [
+    "# mine\nsend | {list} | sends",
+    "applications: editor, mail, shell\nsend | {list} | sends",
+    "# mine\napplications: {list}\nsend | * | sends",
+  ]
+  with_commands(
+    "",
+    () => for file in files {
+      write_file("commands", file)
+      expect run_command(everything) == refusal("commands: line 2: {not_an_application}")
     },
   )
 }
