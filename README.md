@@ -45,6 +45,10 @@ They're all UTF-8 text, in which case doesn't matter, and a `#` at the start of 
     send it | mail, chat | sends
     go up   | *          | harmless
 
+The file may declare its applications, once, before its first command. A command that names any other is then a bad line, though it may still have `*`. **Without a declaration, a misspelled name such as `mial` is taken for another application, which hides that command's collisions.** `everywhere` is never a name, so write `*`.
+
+    applications: editor, mail, chat
+
 **Pronunciations** (`-p`) have a word and its sounds, in the format of the CMU Pronouncing Dictionary, which isn't included. List a word again for another way to say it. Repeat `-p` to add a list of your own words to a large one.
 
     read     R IY1 D

@@ -1,4 +1,5 @@
 // The list of spoken commands, which has a line such as "send it | mail, chat | sends" for each.
+// It may begin by declaring its applications, as in "applications: editor, mail, chat".
 import unicode
 import ./lines
 import ./scopes { Applications, Scope }
@@ -11,23 +12,73 @@ pub type Phrase = List<Text> where it.size > 0
 
 pub data Command { line_number: Int, phrase: Phrase, scope: Scope, effect: Effect }
 
-pub table Problem | message: LogLine {
-  malformed       | "expected a phrase, its applications and its effect, as in: undo | * | edits"
-  no_phrase       | "the phrase is missing"
-  bad_scope       | "expected * alone, or applications with commas between them and no spaces in them"
-  bad_effect      | "the effect has to be deletes, sends, edits or harmless"
+pub type Line = blank | declaration(Applications) | command(Command)
+
+pub type Problem =
+  | malformed
+  | no_phrase
+  | bad_scope
+  | bad_effect
+  | named_everywhere
+  | bad_declaration
+  | misplaced_declaration
+  | undeclared(Text)
+
+pub fn Problem.message(self) -> LogLine {
+  match self {
+    :malformed => "expected a phrase, its applications and its effect, as in: undo | * | edits"
+    :no_phrase => "the phrase is missing"
+    :bad_scope => "expected * alone, or applications with commas between them and no spaces in them"
+    :bad_effect => "the effect has to be deletes, sends, edits or harmless"
+    :named_everywhere => "everywhere isn't an application: a command has * for all of them"
+    :bad_declaration => "expected one or more names and no *, as in: applications: editor, mail"
+    :misplaced_declaration => "the applications can only be declared once, before the first command"
+    :undeclared(name) => "{name} isn't a declared application"
+  }
 }
 
-// Returns none for a blank line or a comment. No field has a default, since a forgotten one could
-// hide a dangerous collision.
-pub fn parse_line(line: [u8], line_number: Int) -> Command? {
+// What the file has said so far.
+pub type Listing {
+  pub readonly declared: Applications? = none,
+  pub readonly commands: List<Command> = [],
+}
+
+pub fn Listing.new() -> Listing { Listing {} }
+
+pub fn Listing.add_line(edit self, line: [u8], line_number: Int) {
+  match parse_line(line, line_number) {
+    :blank => {}
+    :declaration(names) => {
+      if @declared is not none or not @commands.is_empty() { fail Problem.misplaced_declaration }
+      @declared = names
+    }
+    :command(command) => {
+      if @first_undeclared(command.scope) is some(name) { fail Problem.undeclared(name) }
+      @commands.push(command)
+    }
+  }
+}
+
+fn Listing.first_undeclared(self, scope: Scope) -> Text? {
+  declared = try @declared
+  :only(names) = scope else return none
+  names.first_where(name => not declared.has(name))
+}
+
+// No field of a command has a default, since a forgotten one could hide a dangerous collision.
+pub fn parse_line(line: [u8], line_number: Int) -> Line {
   fields = lines.content(line).split('|').map(field => unicode.name_key(field))
-  if fields == [""] { return none }
+  if fields == [""] { return :blank }
+  if fields is [text] and text.strip_prefix("applications:") is some(list) {
+    some(:only(names)) = parse_scope(list) else fail Problem.bad_declaration
+    return :declaration(names)
+  }
+
   [words, applications, effect_name] = fields else fail Problem.malformed
   phrase = Phrase.of(unicode.words(words).map(word => Text(word))) else fail Problem.no_phrase
   scope = parse_scope(applications) else fail Problem.bad_scope
   effect = Effect.from_name(effect_name) else fail Problem.bad_effect
-  Command { line_number, phrase, scope, effect }
+  :command(Command { line_number, phrase, scope, effect })
 }
 
 fn parse_scope(field: Str) -> Scope? {
@@ -37,6 +88,7 @@ fn parse_scope(field: Str) -> Scope? {
     // A space is likelier to be a missing comma, which would hide that command's collisions.
     [name] = unicode.words(part) else return none
     if name.has('*') { return none }
+    if name == "everywhere" { fail Problem.named_everywhere }
     names.push_unique(name)
   }
 

@@ -3,7 +3,7 @@
 // Reads the input files, and prints the collisions among the commands.
 import cli
 import io
-import ./commands { Command }
+import ./commands { Command, Listing }
 import ./costs { Costs, Distance }
 import ./lexicon { Lexicon }
 import ./lines
@@ -50,7 +50,7 @@ fn read_lines(
     handle(line, line_number)
   }) catch e {
     message = match e {
-      commands.Problem(problem) => problem.message
+      commands.Problem(problem) => problem.message()
       costs.Problem(problem) => problem.message
       lexicon.Problem(problem) => problem.message
       lines.Problem(problem) => problem.message
@@ -77,10 +77,8 @@ fn read_sounds(listed: cli.File?) -> Accepted {
 }
 
 fn read_inputs(options: Options) -> Inputs {
-  var listed = List<Command>(), words = Lexicon.new(), prices = Costs.new()
-  read_lines(options.commands, (line, line_number) => {
-    if commands.parse_line(line, line_number) is some(command) { listed.push(command) }
-  })
+  var listing = Listing.new(), words = Lexicon.new(), prices = Costs.new()
+  read_lines(options.commands, (line, line_number) => listing.add_line(line, line_number))
 
   var alphabet = Alphabet.new(read_sounds(options.sounds))
   for file in options.pronunciations {
@@ -90,7 +88,7 @@ fn read_inputs(options: Options) -> Inputs {
   pronounced_count = alphabet.all_names().size
   read_lines(options.costs, (line, _) => prices.add_line(line, edit alphabet))
   warn_of_unused(alphabet.all_names()[pronounced_count..])
-  Inputs { commands: listed, lexicon: words, costs: prices, alphabet }
+  Inputs { commands: listing.commands, lexicon: words, costs: prices, alphabet }
 }
 
 // Prints the report, and returns whether all is clear.

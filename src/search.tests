@@ -12,7 +12,7 @@ type Limit = Int where 0 <= it <= 300
 // Writes the entries out as the lines of the three files, and searches those.
 fn findings(entries: [Entry], limit: Int, prices: Prices = sample_prices) -> List<Finding> {
   var alphabet = Alphabet.new(), costs = Costs.new(), words = Lexicon.new()
-  var listed = List<commands.Command>()
+  var listing = commands.Listing.new()
   for line in prices.file().lines() { costs.add_line(line, edit alphabet) }
   for at, entry in entries {
     var phrase = ""
@@ -25,10 +25,10 @@ fn findings(entries: [Entry], limit: Int, prices: Prices = sample_prices) -> Lis
     }
 
     line = "{phrase} | {entry.place.written} | {entry.effect.name}"
-    listed.push(commands.parse_line(line, at) else panic("the line isn't blank"))
+    listing.add_line(line, at)
   }
 
-  spoken = vocabulary.pronounce(listed, words).spoken
+  spoken = vocabulary.pronounce(listing.commands, words).spoken
   find_collisions(spoken, costs, Distance(Hundredths.units(limit)))
     .map(collision => (Int(collision.damage()), collision.distance.units, collision.line_numbers()))
 }
@@ -111,16 +111,16 @@ test "a pair may be one command twice, and may break inside a word's second pron
 }
 
 test "phrases that many applications repeat aren't joined across applications" {
-  var alphabet = Alphabet.new(), words = Lexicon.new(), listed = List<commands.Command>()
+  var alphabet = Alphabet.new(), words = Lexicon.new(), listing = commands.Listing.new()
   for line in ["go G OW", "up AH P"] { words.add_line(line, edit alphabet) }
   for application in 0..20 {
     for phrase in ["go up", "go", "up"] {
       line = "{phrase} | app{application} | harmless"
-      listed.push(commands.parse_line(line, listed.size) else panic("the line isn't blank"))
+      listing.add_line(line, listing.commands.size)
     }
   }
 
-  spoken = vocabulary.pronounce(listed, words).spoken
+  spoken = vocabulary.pronounce(listing.commands, words).spoken
   forward = spoken.map(one => one.lattice)
   backward = forward.map(lattice => lattice.reversed())
   expect candidates(0, spoken, forward, backward, Costs.new(), 0).size == 1
