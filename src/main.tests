@@ -292,6 +292,30 @@ test "everywhere isn't taken for one more application" with scenarios {
   })
 }
 
+fn no_commands() -> CommandResult { refusal("commands: there are no commands") }
+
+test "a file with no commands isn't all clear" with scenarios {
+  with_commands(
+    each("# nothing yet\n", "", " \n\n", "applications: mail\n# send | mail | sends"),
+    () => { expect run_command(everything) == no_commands() },
+  )
+}
+
+test "a file whose commands are all unchecked is still reported" with scenarios {
+  stdout = """
+    UNCHECKED
+
+    "yeet" has no pronunciation, in:
+       "yeet" (line 1, deletes)
+
+    0 collisions among 0 checked commands, with 1 unchecked.
+
+    """
+  with_commands("yeet | * | deletes", () => {
+    expect run_command(everything) == CommandResult { exit_code: 1, stdout }
+  })
+}
+
 test "a list in Latin-1 is refused, so its pronunciations aren't lost" with scenarios {
   with_commands("café | * | sends\ncopy | * | harmless", () => {
     write_file("more", "café K AE F EY\ncopy K AA P IY")
