@@ -35,6 +35,8 @@ Options is cli.Cli {
 type BadInput { message: LogLine }
 
 type Inputs { commands: List<Command>, lexicon: Lexicon, costs: Costs, alphabet: Alphabet }
+  // A report is always about at least one command, so "all clear" can't mean that none was read.
+  claim not @commands.is_empty()
 
 // Passes each line and its number to `handle`, and says where any problem is.
 fn read_lines(
