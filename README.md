@@ -40,7 +40,7 @@ It exits with 0 if all is clear, 1 if there's a collision or an unchecked word, 
 ## The files
 They're all UTF-8 text, in which case doesn't matter, and a `#` at the start of a word begins a comment.
 
-**Commands** have a phrase, the applications in which it's active, and its effect. `*` means every application, and an application's name has no spaces. The effect is `deletes`, `sends`, `edits` or `harmless`.
+**Commands** have a phrase, the applications in which it's active, and its effect. `*` means every application, and an application's name has no spaces. The effect is `deletes`, `sends`, `edits` or `harmless`. A file with no commands is bad input.
 
     send it | mail, chat | sends
     go up   | *          | harmless

@@ -71,6 +71,13 @@ fn warn_of_unused(names: [Text]) {
   Log.line("soundalike: warning: the costs name sounds that no word has: {names.join(" ")}")
 }
 
+fn read_commands(file: cli.File) -> Listing {
+  var listing = Listing.new()
+  read_lines(file, (line, line_number) => listing.add_line(line, line_number))
+  if listing.commands.is_empty() { fail BadInput { message: "{file}: there are no commands" } }
+  listing
+}
+
 fn read_sounds(listed: cli.File?) -> Accepted {
   file = listed else return Accepted.cmudict()
   var accepted = Accepted.new()
@@ -79,9 +86,8 @@ fn read_sounds(listed: cli.File?) -> Accepted {
 }
 
 fn read_inputs(options: Options) -> Inputs {
-  var listing = Listing.new(), words = Lexicon.new(), prices = Costs.new()
-  read_lines(options.commands, (line, line_number) => listing.add_line(line, line_number))
-
+  listing = read_commands(options.commands)
+  var words = Lexicon.new(), prices = Costs.new()
   var alphabet = Alphabet.new(read_sounds(options.sounds))
   for file in options.pronunciations {
     read_lines(file, (line, _) => words.add_line(line, edit alphabet))

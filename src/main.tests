@@ -150,10 +150,10 @@ test "a control character in the input doesn't reach the terminal" with scenario
 }
 
 test "a sound that's only in the costs gets a warning" with scenarios {
-  with_commands("", () => {
+  with_commands("send | * | sends", () => {
     write_file("costs", "M NG 0.3\nM N 0.3\nzh - 0.5")
     expect run_command(everything) == CommandResult {
-      stdout: "0 collisions among 0 checked commands, with 0 unchecked.\n",
+      stdout: "0 collisions among 1 checked command, with 0 unchecked.\n",
       stderr: "soundalike: warning: the costs name sounds that no word has: \"NG ZH\"\n",
     }
   })
@@ -374,7 +374,7 @@ test "a second file of costs doesn't silently replace the first" with scenarios 
 }
 
 test "a reader that goes away ends the tool with 141" with scenarios {
-  with_commands("", () => {
+  with_commands("send | * | sends", () => {
     process = start_command(everything)
     process.close_output()
     expect process.wait_for_exit(1m) == 141
@@ -532,6 +532,11 @@ fn World.last_paragraph(self, collision_count: Int, unchecked_count: Int) -> Tex
 }
 
 fn World.expect_report(self, outcome: CommandResult) {
+  if @lines.is_empty() {
+    expect outcome == no_commands()
+    return
+  }
+
   findings = @findings()
   paragraphs = outcome.stdout.split_text("\n\n").list()
   var next = 0, number = 0
@@ -665,7 +670,7 @@ test "wherever a sound is written, there's a report only if it's an accepted one
       write_file(file, changed)
 
       outcome = run_command("{everything} -p more -d {model.decimal(world.limit)}")
-      if cmudict_sounds.words().has(sound) {
+      if world.lines.is_empty() or cmudict_sounds.words().has(sound) {
         world.expect_report(outcome)
       } else {
         expect outcome == unaccepted(file, line_number, written)
