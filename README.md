@@ -80,7 +80,7 @@ These hold for any commands, pronunciations, costs and `-d`, once they've been r
 
 **Words and costs**
 - A command is set aside as unchecked exactly when one of its words has no pronunciation. Every other command is compared in just the pronunciations that are listed for its words.
-- Reading a line of pronunciations never takes an earlier one away. That it adds the new one, and that every list is read, is only tested.
+- Reading a line of pronunciations gives its word that pronunciation, however many it has already, and never takes an earlier one away. That every line of every list is read is only tested.
 - A mistake has the cost that was read for it, or else 1, and costs the same in both directions. The right sound costs nothing.
 
 **The report**

@@ -28,25 +28,29 @@ pub fn Lexicon.add_line(edit self, line: [u8], edit alphabet: Alphabet) {
     @entries.get(spelling) is some(now) and word.is_prefix_of(now)
   }
 
-  text = if line.strip_prefix(deja_in_latin1) is some(rest) {
-    "DÉJÀ{lines.content(rest)}"
-  } else {
-    lines.content(line)
-  }
+  // Every listed pronunciation counts, however many the word has already.
+  claim if succeeds { @has_entry(unicode.words(content(line)), alphabet) }
 
-  if text.starts_with(";;;") { return }
+  text = content(line)
   fields = unicode.words(text)
   if fields.is_empty() { return }
   if fields.size == 1 { fail Problem.no_sounds }
-  pronunciation = fields[1..].map(name => alphabet.sound(name))
+  pronunciation = alphabet.sounds(fields[1..])
   if pronunciation.has(silence) { fail Problem.silent }
 
-  spelling = unicode.name_key(without_variant_number(fields[0]))
+  spelling = spelling_of(fields[0])
   if edit @entries.get(spelling) is some(word) {
     word.push_unique(pronunciation)
   } else {
     @entries[spelling] = [pronunciation]
   }
+}
+
+// The first field's word can be said with just the sounds that the other fields name.
+spec fn Lexicon.has_entry(self, fields: [Str], alphabet: Alphabet) -> Bool {
+  first = fields.first() else return true
+  @entries.get(spelling_of(first)) is some(word)
+    and any way in word { alphabet.spells(fields[1..], way) }
 }
 
 // Returns none if any of the words isn't listed.
@@ -61,6 +65,15 @@ pub fn Lexicon.pronounce(self, spellings: [Text]) -> List<Word>? {
   for spelling in spellings { words.push(try @entries.get(spelling)) }
   words
 }
+
+// What a line says, without either kind of comment.
+fn content(line: [u8]) -> Text {
+  if line.strip_prefix(deja_in_latin1) is some(rest) { return "DÉJÀ{lines.content(rest)}" }
+  text = lines.content(line)
+  if text.starts_with(";;;") { "" } else { text }
+}
+
+fn spelling_of(entry: Str) -> Text { unicode.name_key(without_variant_number(entry)) }
 
 // CMUdict writes a word's second pronunciation under "word(2)".
 fn without_variant_number(entry: Str) -> Str {

@@ -110,6 +110,29 @@ test "the closest of a word's pronunciations is the one that's shown" with scena
   })
 }
 
+test "a word's fifth pronunciation counts, in the same list or a later one" with scenarios {
+  four = "sql EH1 S K Y UW1 EH1 L\nsql(2) S K W IY1 L\nsql(3) S K W EH1 L\nsql(4) S IH1 K AH0 L\n"
+  rest = "sql(5) S IY1 K W AH0 L\nsequel S IY1 K W AH0 L\n"
+  stdout = """
+    COULD DELETE OR SEND SOMETHING
+
+    1. "sql" sounds like "sequel" everywhere, at distance 0.00
+       line 1, sends     S  IY  K  W  AH  L
+       line 2, harmless  S  IY  K  W  AH  L
+
+    1 collision among 2 checked commands, with 0 unchecked.
+
+    """
+  with_commands("sql | * | sends\nsequel | * | harmless\n", () => {
+    write_file("costs", "")
+    write_file("words", four + rest)
+    expect run_command("{everything} -d 0") == CommandResult { exit_code: 1, stdout }
+    write_file("words", four)
+    write_file("mine", rest)
+    expect run_command("{everything} -p mine -d 0") == CommandResult { exit_code: 1, stdout }
+  })
+}
+
 test "a word with no pronunciation is unchecked until a list has it" with scenarios {
   stdout = """
     UNCHECKED

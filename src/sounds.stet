@@ -49,7 +49,15 @@ pub fn Alphabet.new(take accepted: Accepted = Accepted.cmudict()) -> Alphabet {
   Alphabet { accepted }
 }
 
+// The sound that this name stands for, if it has been named.
+spec fn Alphabet.find(self, written: Str) -> Sound? { @numbers.get(key_of(written)) }
+
 pub fn Alphabet.sound(edit self, written: Str) -> Sound {
+  claim if succeeds { @find(written) == result }
+
+  // A name never changes its meaning.
+  claim every key, sound in old @numbers { @numbers.get(key) == sound }
+
   key = key_of(written)
   if @numbers.get(key) is some(known) { return known }
   if not @accepted.keys.has(key) { fail Problem.unaccepted(written) }
@@ -57,6 +65,23 @@ pub fn Alphabet.sound(edit self, written: Str) -> Sound {
   @numbers[key] = sound
   @names.push(without_stress(written).upper_ascii())
   sound
+}
+
+pub spec fn Alphabet.spells(self, names: [Str], sounds: [Sound]) -> Bool {
+  names.size == sounds.size and every at, written in names { @find(written) == sounds[at] }
+}
+
+pub fn Alphabet.sounds(edit self, names: [Str]) -> List<Sound> {
+  claim if succeeds { @spells(names, result) }
+
+  var sounds = List<Sound>()
+  for at, written in names {
+    invariant @spells(names[..at], sounds)
+
+    sounds.push(@sound(written))
+  }
+
+  sounds
 }
 
 pub fn Alphabet.name(self, sound: Sound) -> Str { @names[sound] }
