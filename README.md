@@ -78,9 +78,10 @@ These hold for any commands, pronunciations, costs and `-d`, once they've been r
 - Each distance is exact. Some listed pronunciations are that far apart, and none are closer. src/mistakes.stet defines how far apart two sequences of sounds are.
 - The aligned sounds that are worked out for a collision are listed pronunciations of its words, and their costs add up to its distance.
 
-**Words and costs**
+**Commands, words and costs**
 - A command is set aside as unchecked exactly when one of its words has no pronunciation. Every other command is compared in just the pronunciations that are listed for its words.
 - Reading a line of pronunciations gives its word that pronunciation, however many it has already, and never takes an earlier one away. That every line of every list is read is only tested.
+- A command that's read is kept, and is active in just the applications that its line names, however many there are. Splitting the line at its bars is only tested.
 - A mistake has the cost that was read for it, or else 1, and costs the same in both directions. The right sound costs nothing.
 
 **The report**

@@ -46,6 +46,16 @@ pub type Listing {
 pub fn Listing.new() -> Listing { Listing {} }
 
 pub fn Listing.add_line(edit self, line: [u8], line_number: Int) {
+  // Each command is kept just as it was read.
+  claim if succeeds {
+    @commands
+      == if parse_line(line, line_number) is :command(command) {
+        old @commands + [command]
+      } else {
+        old @commands
+      }
+  }
+
   match parse_line(line, line_number) {
     :blank => {}
     :declaration(names) => {
@@ -67,7 +77,11 @@ fn Listing.first_undeclared(self, scope: Scope) -> Text? {
 
 // No field of a command has a default, since a forgotten one could hide a dangerous collision.
 pub fn parse_line(line: [u8], line_number: Int) -> Line {
-  fields = lines.content(line).split('|').map(field => unicode.name_key(field))
+  claim if succeeds and fields_of(line) is [_, applications, _] {
+    result is :command(command) and describes(applications, command.scope)
+  }
+
+  fields = fields_of(line)
   if fields == [""] { return :blank }
   if fields is [text] and text.strip_prefix("applications:") is some(list) {
     some(:only(names)) = parse_scope(list) else fail Problem.bad_declaration
@@ -81,10 +95,33 @@ pub fn parse_line(line: [u8], line_number: Int) -> Line {
   :command(Command { line_number, phrase, scope, effect })
 }
 
+fn fields_of(line: [u8]) -> List<Text> {
+  lines.content(line).split('|').map(field => unicode.name_key(field))
+}
+
+// Every application that the field names counts, however many there are, and no other does.
+spec fn describes(field: Str, scope: Scope) -> Bool {
+  match scope {
+    :everywhere => field == "*"
+    :only(applications) => every name: Text {
+      applications.has(name) == is_named(name, field.split(',').list())
+    }
+  }
+}
+
+spec fn is_named(name: Text, parts: [Str]) -> Bool {
+  any part in parts { unicode.words(part).has(name) }
+}
+
 fn parse_scope(field: Str) -> Scope? {
+  claim if succeeds and result is some(scope) { describes(field, scope) }
+
   if field == "*" { return :everywhere }
   var names = List<Text>()
-  for part in field.split(',') {
+  parts = field.split(',').list()
+  for at, part in parts {
+    invariant every name: Text { names.has(name) == is_named(name, parts[..at]) }
+
     // A space is likelier to be a missing comma, which would hide that command's collisions.
     [name] = unicode.words(part) else return none
     if name.has('*') { return none }

@@ -104,6 +104,33 @@ test "commands in different applications don't collide" with scenarios {
   })
 }
 
+test "a command's fourth application counts, with or without a declaration" with scenarios {
+  declaration = each("Applications: Mail, chat, editor, terminal, browser", "")
+  list = """
+    # my commands
+    {declaration}
+    send | chat, editor, mail, terminal | sends
+    sent | terminal | harmless
+    """
+  stdout = """
+    COULD DELETE OR SEND SOMETHING
+
+    1. "send" sounds like "sent" in terminal, at distance 0.30
+       line 3, sends     S  EH  N  D
+       line 4, harmless  S  EH  N  T
+       cost                        0.3
+
+    Applications: chat (1), editor (1), mail (1), terminal (2)
+    1 collision among 2 checked commands, with 0 unchecked.
+
+    """
+  with_commands(list, () => {
+    write_file("words", "send S EH1 N D\nsent S EH1 N T\n")
+    write_file("costs", "T D 0.3\n")
+    expect run_command(everything) == CommandResult { exit_code: 1, stdout }
+  })
+}
+
 test "the closest of a word's pronunciations is the one that's shown" with scenarios {
   with_commands("READ | Mail | harmless\r\nred | mail | edits\r\n", () => {
     expect run_command(everything).stdout.contains("0.00\n   line 1, harmless  R  EH  D\n")
