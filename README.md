@@ -69,7 +69,12 @@ Only CMUdict's 39 sounds are accepted, here and in the costs, with or without a 
     ɛ ə      # vowels
 
 ## What's proved
-These hold for any commands, pronunciations, costs and `-d`, once they've been read. They're about a run that finishes, and don't rule out a crash or running out of memory.
+These hold for any commands, pronunciations, costs, sounds and `-d`. They're about a run that finishes, and don't rule out a crash or running out of memory.
+
+**Slips in the files**
+- A line of pronunciations or costs is refused if it has a sound that isn't accepted. Which sounds are accepted (the 39, or those that `-s` lists) is only tested.
+- Once the applications are declared, a command that names any other is refused.
+- After a line is refused, the commands aren't checked. Nor are they if there are none.
 
 **The search**
 - No collision with a single command is missed. Take a checked command, and another one or a pair of others, all active in one application. If any way to say them is within the distance, the search finds that collision. Two pairs aren't compared, and nor are runs of three.
@@ -81,7 +86,7 @@ These hold for any commands, pronunciations, costs and `-d`, once they've been r
 **Commands, words and costs**
 - A command is set aside as unchecked exactly when one of its words has no pronunciation. Every other command is compared in just the pronunciations that are listed for its words.
 - Reading a line of pronunciations gives its word that pronunciation, however many it has already, and never takes an earlier one away. That every line of every list is read is only tested.
-- A command that's read is kept, and is active in just the applications that its line names, however many there are. Splitting the line at its bars is only tested.
+- A command that's read is kept, and is active in just the applications that its line names, however many there are.
 - A mistake has the cost that was read for it, or else 1, and costs the same in both directions. The right sound costs nothing.
 
 **The report**
@@ -92,7 +97,8 @@ These hold for any commands, pronunciations, costs and `-d`, once they've been r
 
 ## What's only tested
 The generated tests compare the program with a slow model that tries every combination. They use any costs, including 0, and phrases of up to four words with up to four pronunciations each. One of them runs the whole program on smaller phrases, and checks every line of its report.
-- Reading the files: that each line gives the command, pronunciation or cost that it should, and which spellings count as one word or one sound.
+- Reading the files: that every line is read and a good one isn't refused, how a line is split into fields and a comment, that it gives the phrase, effect or cost that it should, and which spellings count as one word, sound or application.
+- That `everywhere`, and a second or late declaration, are refused.
 - The text of each entry in the report: the headings' words, the phrases, the table of sounds and the totals.
 - That no collision is found twice, that no heading or unknown word is repeated, and that ties go in the order of their lines.
 - The other exit codes, and the messages for bad input.

@@ -42,6 +42,12 @@ pub type Listing {
   pub readonly declared: Applications? = none,
   pub readonly commands: List<Command> = [],
 }
+  // No command names an application that the declaration lacks.
+  claim every command in @commands {
+    if @declared is some(declared) and command.scope is :only(names) {
+      every name in names { declared.has(name) }
+    }
+  }
 
 pub fn Listing.new() -> Listing { Listing {} }
 
@@ -55,6 +61,10 @@ pub fn Listing.add_line(edit self, line: [u8], line_number: Int) {
         old @commands
       }
   }
+
+  // A declaration is kept too, and no later line changes it.
+  claim if succeeds and parse_line(line, line_number) is :declaration(names) { @declared == names }
+  claim if old @declared is not none { @declared == old @declared }
 
   match parse_line(line, line_number) {
     :blank => {}
@@ -79,6 +89,12 @@ fn Listing.first_undeclared(self, scope: Scope) -> Text? {
 pub fn parse_line(line: [u8], line_number: Int) -> Line {
   claim if succeeds and fields_of(line) is [_, applications, _] {
     result is :command(command) and describes(applications, command.scope)
+  }
+
+  claim if succeeds
+      and fields_of(line) is [text]
+      and text.strip_prefix("applications:") is some(list) {
+    result is :declaration(names) and describes(list, :only(names))
   }
 
   fields = fields_of(line)

@@ -44,6 +44,13 @@ pub fn Costs.between(self, said: Sound, heard: Sound) -> Cost {
 
 // Reads a line such as "M N 0.3", or "T - 0.5" for a sound that's easily dropped or added.
 pub fn Costs.add_line(edit self, line: [u8], edit alphabet: Alphabet) {
+  // A line is only taken if every field but the cost is an accepted sound or a dash.
+  claim if succeeds {
+    every at, name in unicode.words(lines.content(line)) {
+      at == 2 or (old alphabet).accepted.allows(name)
+    }
+  }
+
   fields = unicode.words(lines.content(line))
   if fields.is_empty() { return }
   [first, second, number] = fields else fail Problem.malformed

@@ -31,6 +31,13 @@ pub fn Lexicon.add_line(edit self, line: [u8], edit alphabet: Alphabet) {
   // Every listed pronunciation counts, however many the word has already.
   claim if succeeds { @has_entry(unicode.words(content(line)), alphabet) }
 
+  // A line is only taken if every field after the word is an accepted sound.
+  claim if succeeds {
+    every at, name in unicode.words(content(line)) {
+      at == 0 or (old alphabet).accepted.allows(name)
+    }
+  }
+
   text = content(line)
   fields = unicode.words(text)
   if fields.is_empty() { return }

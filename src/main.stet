@@ -86,6 +86,19 @@ fn read_sounds(listed: cli.File?) -> Accepted {
 }
 
 fn read_inputs(options: Options) -> Inputs {
+  // A refused line, such as one with an unaccepted sound or an undeclared application, is never
+  // passed over.
+  claim if succeeds {
+    Listing.add_line never failed
+      and Accepted.add_line never failed
+      and Lexicon.add_line never failed
+      and Costs.add_line never failed
+  }
+
+  claim if succeeds {
+    any read_commands(_) returned listed { result.commands == listed.commands }
+  }
+
   listing = read_commands(options.commands)
   var words = Lexicon.new(), prices = Costs.new()
   var alphabet = Alphabet.new(read_sounds(options.sounds))

@@ -29,6 +29,11 @@ pub fn Accepted.cmudict() -> Accepted {
   Accepted { keys: Set.of(cmudict_names.words().map(key_of)) }
 }
 
+// The dash is let through, for the costs.
+pub spec fn Accepted.allows(self, written: Str) -> Bool {
+  key_of(written) == "-" or @keys.has(key_of(written))
+}
+
 // Reads a line such as "s n d t".
 pub fn Accepted.add_line(edit self, line: [u8]) {
   for written in unicode.words(lines.content(line)) {
@@ -40,10 +45,12 @@ pub fn Accepted.add_line(edit self, line: [u8]) {
 
 // Every sound that the pronunciations and the costs have named so far.
 pub type Alphabet {
-  accepted: Accepted,
+  pub readonly accepted: Accepted,
   names: List<Text> = ["-"],
   numbers: Map<Text, Sound> = Map.of_pairs([("-", silence)]),  // by `key_of`
 }
+  // Only silence and the accepted sounds ever get a number.
+  claim @numbers.has("-") and every key, _ in @numbers { key == "-" or @accepted.keys.has(key) }
 
 pub fn Alphabet.new(take accepted: Accepted = Accepted.cmudict()) -> Alphabet {
   Alphabet { accepted }
@@ -53,6 +60,8 @@ pub fn Alphabet.new(take accepted: Accepted = Accepted.cmudict()) -> Alphabet {
 spec fn Alphabet.find(self, written: Str) -> Sound? { @numbers.get(key_of(written)) }
 
 pub fn Alphabet.sound(edit self, written: Str) -> Sound {
+  claim succeeds == @accepted.allows(written)
+  claim identical(@accepted, old @accepted)
   claim if succeeds { @find(written) == result }
 
   // A name never changes its meaning.
