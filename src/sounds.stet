@@ -84,11 +84,7 @@ pub fn Alphabet.sounds(edit self, names: [Str]) -> List<Sound> {
   claim if succeeds { @spells(names, result) }
 
   var sounds = List<Sound>()
-  for at, written in names {
-    invariant @spells(names[..at], sounds)
-
-    sounds.push(@sound(written))
-  }
+  for written in names { sounds.push(@sound(written)) }
 
   sounds
 }
