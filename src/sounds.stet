@@ -83,10 +83,7 @@ pub spec fn Alphabet.spells(self, names: [Str], sounds: [Sound]) -> Bool {
 pub fn Alphabet.sounds(edit self, names: [Str]) -> List<Sound> {
   claim if succeeds { @spells(names, result) }
 
-  var sounds = List<Sound>()
-  for written in names { sounds.push(@sound(written)) }
-
-  sounds
+  names.map(written => @sound(written))
 }
 
 pub fn Alphabet.name(self, sound: Sound) -> Str { @names[sound] }
