@@ -30,9 +30,9 @@ None.
 - An unchecked command isn't compared at all, either alone or as half of a pair.
 - A phrase's words are split only at spaces, and punctuation is part of a word. Any Unicode space counts, such as a no-break space, both there and before a comment.
 - Only `-p` can be repeated. A second `-c`, `-d` or `-s` is refused.
-- Only CMUdict's 39 sounds are accepted, or those that `-s` lists in their place. Any other makes a bad line, in the costs or in any pronunciation, even of a word that no command uses. A dash in the list of sounds is a bad line, and an empty list accepts no sound.
-- The commands file may declare its applications, once, before its first command. A command that names any other is then a bad line. `everywhere` is never an application's name.
-- A commands file with no commands is bad input. One whose commands are all unchecked is reported.
+- An empty list of sounds accepts no sound.
+- A declaration of applications adds nothing to the report, and can't have `*`. A line with a `|` is never a declaration.
+- A file whose commands are all unchecked is reported, and isn't bad input.
 - The first bad line stops the run, and nothing is reported. A cost for a sound against itself is a bad line, and so is a second, different cost for the same two sounds.
 - An accepted sound that's in the costs but in no pronunciation gets a warning on standard error, and doesn't change the exit code.
 - The report's list of applications counts the commands that name each one, so that a misspelled name stands out.
