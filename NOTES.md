@@ -8,10 +8,11 @@ None.
 2. Identical sound sequences score a distance of zero, wherever the word breaks fall.
 3. A word with no pronunciation is listed as unchecked, and is never guessed from its spelling.
 4. A collision that could delete or send something is printed before every one that couldn't.
-5. No collision within the distance that I asked for is left out, however I pronounce its words.
+5. A collision within the distance that I asked for, however I pronounce its words, is left out only if I judged those very phrases, and it's no closer, no more damaging and in no other application than I judged.
 6. The sounds that are printed are a real way to say the commands, and their costs add up to the distance.
 7. A sound that isn't accepted, or an application that my declaration lacks, never leads to a report.
 8. Every listed pronunciation counts, and so does every application that a command names, however many there are.
+9. What I remember is hidden on the next run with the same files, and no earlier judgment is ever lost.
 
 ## Other rules
 - Any two commands are tried as a pair, however long they are. A pair can be one command said twice, as in "up up".
@@ -29,7 +30,7 @@ None.
 - Invisible characters, such as a byte-order mark, a zero-width space or a soft hyphen, are ignored wherever they are in any of the files.
 - An unchecked command isn't compared at all, either alone or as half of a pair.
 - A phrase's words are split only at spaces, and punctuation is part of a word. Any Unicode space counts, such as a no-break space, both there and before a comment.
-- Only `-p` can be repeated. A second `-c`, `-d` or `-s` is refused.
+- Only `-p` can be repeated. A second `-c`, `-d`, `-k`, `-r` or `-s` is refused.
 - An empty list of sounds accepts no sound.
 - A declaration of applications adds nothing to the report, and can't have `*`. A line with a `|` is never a declaration.
 - A file whose commands are all unchecked is reported, and isn't bad input.
@@ -39,3 +40,9 @@ None.
 - In a pronunciation list, a line that begins with `;;;` is a comment. In the other files, including the list of sounds, it isn't.
 - Lines end in LF or CR LF. Any other line break with text on both sides, such as CR alone, makes a bad line.
 - A line that isn't UTF-8 is a bad line, even if it's a comment. The one exception is the word DÉJÀ, which CMUdict 0.7b spells in Latin-1.
+- The known file has a line for each judged collision. One line has to cover a collision by itself to hide it, and a collision that's matched but not hidden is marked as worse.
+- The known file is bound by the commands file's declaration, and can't have one of its own.
+- A known line with phrases that no command has gets one warning, which names the first of them. An unchecked command counts as having its phrase.
+- `-r` appends a line for each chosen collision, and then reports as a new run would. If it's refused or can't write, there's no report and the file is as it was.
+- `-r`'s list has no spaces, and `minor` is in lower case.
+- A remembered application whose name begins with `#` has no space before it, since it would begin a comment.
