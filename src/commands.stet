@@ -79,7 +79,7 @@ pub fn Listing.add_line(edit self, line: [u8], line_number: Int) {
   }
 }
 
-fn Listing.first_undeclared(self, scope: Scope) -> Text? {
+pub fn Listing.first_undeclared(self, scope: Scope) -> Text? {
   declared = try @declared
   :only(names) = scope else return none
   names.first_where(name => not declared.has(name))
@@ -105,18 +105,22 @@ pub fn parse_line(line: [u8], line_number: Int) -> Line {
   }
 
   [words, applications, effect_name] = fields else fail Problem.malformed
-  phrase = Phrase.of(unicode.words(words).map(word => Text(word))) else fail Problem.no_phrase
+  phrase = parse_phrase(words)
   scope = parse_scope(applications) else fail Problem.bad_scope
   effect = Effect.from_name(effect_name) else fail Problem.bad_effect
   :command(Command { line_number, phrase, scope, effect })
 }
 
-fn fields_of(line: [u8]) -> List<Text> {
+pub fn fields_of(line: [u8]) -> List<Text> {
   lines.content(line).split('|').map(field => unicode.name_key(field))
 }
 
+pub fn parse_phrase(field: Str) -> Phrase {
+  Phrase.of(unicode.words(field).map(word => Text(word))) else fail Problem.no_phrase
+}
+
 // Every application that the field names counts, however many there are, and no other does.
-spec fn describes(field: Str, scope: Scope) -> Bool {
+pub spec fn describes(field: Str, scope: Scope) -> Bool {
   match scope {
     :everywhere => field == "*"
     :only(applications) => every name: Text {
@@ -129,7 +133,7 @@ spec fn is_named(name: Text, parts: [Str]) -> Bool {
   any part in parts { unicode.words(part).has(name) }
 }
 
-fn parse_scope(field: Str) -> Scope? {
+pub fn parse_scope(field: Str) -> Scope? {
   claim if succeeds and result is some(scope) { describes(field, scope) }
 
   if field == "*" { return :everywhere }

@@ -1,0 +1,31 @@
+// A judgment says that the user can live with a collision. It's a line of the known file, such as
+// "send | end | chat, mail | sends | 0.60".
+import ./commands { Effect, Phrase }
+import ./costs { Distance, Hundredths }
+import ./scopes { Scope }
+
+// A command's phrase, and then the one or two that it sounds like.
+pub type Phrases = List<Phrase> where 2 <= it.size <= 3
+
+pub data Judgment { phrases: Phrases, scope: Scope, effect: Effect, distance: Distance }
+
+pub table Problem | message: LogLine {
+  malformed       | "expected two or three phrases, their applications, an effect and a distance, as in: send | end | mail | sends | 0.60"
+  bad_distance    | "a distance is a number from 0 up, with at most two decimal places"
+}
+
+// Returns none for a blank line or a comment.
+pub fn parse_line(line: [u8]) -> Judgment? {
+  fields = commands.fields_of(line)
+  if fields == [""] { return none }
+  if fields.size is not 5 | 6 { fail Problem.malformed }
+  count = fields.size - 3
+  Judgment {
+    phrases: fields[..count].map(field => commands.parse_phrase(field)),
+    scope: commands.parse_scope(fields[count]) else fail commands.Problem.bad_scope,
+    effect: Effect.from_name(fields[count + 1]) else fail commands.Problem.bad_effect,
+    distance: parse_distance(fields[count + 2]) else fail Problem.bad_distance,
+  }
+}
+
+fn parse_distance(text: Str) -> Distance? { Distance.of(try Hundredths.read(text)) }
