@@ -1,0 +1,46 @@
+// The known file, which has a line for each collision that the user has judged.
+import ./commands { Listing, Phrase }
+import ./judgments { Judgment }
+import ./lines
+
+// A line with a phrase that no command has, which can't match any collision.
+pub data Stale { line_number: Int, phrase: Phrase }
+
+pub data Known { judgments: List<Judgment> = [], stale: List<Stale> = [] }
+
+pub data BadLine { line_number: Int, message: LogLine }
+
+pub fn parse(contents: [u8], listing: Listing) -> Known {
+  in_use = Set.of(listing.commands.map(command => command.phrase))
+  var known = Known {}
+  for at, line in contents.lines() {
+    line_number = at + 1
+    judgment = parse_line(line, line_number, listing) else continue
+    if judgment.phrases.first_where(phrase => not in_use.has(phrase)) is some(phrase) {
+      known.stale.push(Stale { line_number, phrase })
+    }
+
+    known.judgments.push(judgment)
+  }
+
+  known
+}
+
+fn parse_line(line: [u8], line_number: Int, listing: Listing) -> Judgment? {
+  parsed = judgments.parse_line(line) catch e {
+    message = match e {
+      commands.Problem(problem) => problem.message()
+      judgments.Problem(problem) => problem.message
+      lines.Problem(problem) => problem.message
+    }
+
+    fail BadLine { line_number, message }
+  }
+
+  judgment = try parsed
+  if listing.first_undeclared(judgment.scope) is some(name) {
+    fail BadLine { line_number, message: commands.Problem.undeclared(name).message() }
+  }
+
+  judgment
+}
