@@ -1,7 +1,7 @@
 // A collision is a command that could be misheard. This module says what counts as one, and which
 // are the worst.
 import ./alignment { Column, heard_in, said_in, total_cost }
-import ./commands { Effect }
+import ./commands { Effect, Phrase }
 import ./costs { Costs, Distance }
 import ./lattices { Lattice, is_connected, is_way_to_say }
 import ./mistakes { edit_distance }
@@ -13,7 +13,7 @@ import ./vocabulary { Spoken }
 // The worst comes first.
 pub type Damage = deletes_or_sends | edits | harmless
 
-table damage_of(effect: Effect) -> Damage {
+pub table damage_of(effect: Effect) -> Damage {
   :deletes or :sends => :deletes_or_sends
   :edits             => :edits
   :harmless          => :harmless
@@ -152,7 +152,7 @@ pub spec fn is_dangerous(collision: Collision) -> Bool {
     or any other in collision.sounds_like { other.command.effect is :deletes | :sends }
 }
 
-spec fn could_edit(collision: Collision) -> Bool {
+pub spec fn could_edit(collision: Collision) -> Bool {
   collision.command.command.effect is :edits
     or any other in collision.sounds_like { other.command.effect is :edits }
 }
@@ -192,6 +192,10 @@ pub fn Collision.damage(self) -> Damage {
 
 pub fn Collision.line_numbers(self) -> List<Int> {
   [@command.command.line_number] + @sounds_like.map(other => other.command.line_number)
+}
+
+pub fn Collision.phrases(self) -> List<Phrase> {
+  [@command.command.phrase] + @sounds_like.map(other => other.command.phrase)
 }
 
 // Puts the most damaging first, and among those the closest. Ties go in the order of their lines.

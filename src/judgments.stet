@@ -1,5 +1,6 @@
 // A judgment says that the user can live with a collision. It's a line of the known file, such as
 // "send | end | chat, mail | sends | 0.60".
+import ./collisions { Collision, damage_of }
 import ./commands { Effect, Phrase }
 import ./costs { Distance, Hundredths }
 import ./scopes { Scope }
@@ -8,6 +9,13 @@ import ./scopes { Scope }
 pub type Phrases = List<Phrase> where 2 <= it.size <= 3
 
 pub data Judgment { phrases: Phrases, scope: Scope, effect: Effect, distance: Distance }
+
+// Whether a collision that has this judgment's phrases is no worse than it was judged to be.
+pub fn Judgment.covers(self, collision: Collision) -> Bool {
+  scopes.includes(@scope, collision.scope)
+    and Int(collision.damage()) >= Int(damage_of(@effect))
+    and collision.distance >= @distance
+}
 
 pub table Problem | message: LogLine {
   malformed       | "expected two or three phrases, their applications, an effect and a distance, as in: send | end | mail | sends | 0.60"

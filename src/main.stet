@@ -1,10 +1,14 @@
 // soundalike COMMANDS --pronunciations FILE... --costs FILE [--sounds FILE] [--max-distance N]
+//   [--known FILE]
 //
 // Reads the input files, and prints the collisions among the commands.
 import cli
 import io
 import ./commands { Command, Listing }
 import ./costs { Costs, Distance }
+import ./findings
+import ./judgments { Judgment }
+import ./known { Known }
 import ./lexicon { Lexicon }
 import ./lines
 import ./report
@@ -15,11 +19,12 @@ import ./vocabulary
 // Finds voice commands that sound alike, and lists those that could delete or send something first.
 // Exits with 0 if all is clear, 1 if there's a collision or an unchecked word, and 2 for bad input.
 data Options {
-  commands: cli.File,          // lines such as: send it | mail, chat | sends
-  pronunciations: Files,       // lines such as: send S EH N D
-  costs: cli.File,             // lines such as: M N 0.3
-  sounds: cli.File?,           // the sounds to accept in place of CMUdict's 39, such as: s n d t
+  commands: cli.File,  // lines such as: send it | mail, chat | sends
+  pronunciations: Files,  // lines such as: send S EH N D
+  costs: cli.File,  // lines such as: M N 0.3
+  sounds: cli.File?,  // the sounds to accept in place of CMUdict's 39, such as: s n d t
   max_distance: Distance = 1,  // the furthest apart to report, where one unrelated sound is 1
+  known: cli.File?,  // judged collisions to hide, such as: send | end | mail | sends | 0.60
 }
 
 type Files = List<cli.File> where it.size > 0
@@ -29,12 +34,19 @@ Options is cli.Cli {
   pronunciations as "-p --pronunciations FILE",
   costs as "-c --costs FILE",
   sounds as "-s --sounds FILE",
-  max_distance as "-d --max-distance N"
+  max_distance as "-d --max-distance N",
+  known as "-k --known FILE"
 }
 
 type BadInput { message: LogLine }
 
-type Inputs { commands: List<Command>, lexicon: Lexicon, costs: Costs, alphabet: Alphabet }
+type Inputs {
+  commands: List<Command>,
+  lexicon: Lexicon,
+  costs: Costs,
+  alphabet: Alphabet,
+  judged: List<Judgment>?,  // none if there's no known file
+}
   // A report is always about at least one command, so "all clear" can't mean that none was read.
   claim not @commands.is_empty()
 
@@ -85,6 +97,29 @@ fn read_sounds(listed: cli.File?) -> Accepted {
   accepted
 }
 
+fn parse_known(file: cli.File, contents: [u8], listing: Listing) -> Known {
+  known.parse(contents, listing) catch e {
+    fail BadInput { message: "{file}: line {e.line_number}: {e.message}" }
+  }
+}
+
+fn read_known(named: cli.File?, listing: Listing) -> List<Judgment>? {
+  file = try named
+  contents = io.reader(file.path()).read_all() catch e {
+    fail BadInput { message: "{file}: {e.reason}" }
+  }
+
+  Known { judgments: judged, stale } = parse_known(file, contents, listing)
+  for line in stale {
+    phrase = line.phrase.join(" ")
+    Log.line(
+      "soundalike: warning: {file}: line {line.line_number}: no command has this phrase: {phrase}"
+    )
+  }
+
+  judged
+}
+
 fn read_inputs(options: Options) -> Inputs {
   // A refused line, such as one with an unaccepted sound or an undeclared application, is never
   // passed over.
@@ -109,31 +144,34 @@ fn read_inputs(options: Options) -> Inputs {
   pronounced_count = alphabet.all_names().size
   read_lines(options.costs, (line, _) => prices.add_line(line, edit alphabet))
   warn_of_unused(alphabet.all_names()[pronounced_count..])
-  Inputs { commands: listing.commands, lexicon: words, costs: prices, alphabet }
+  judged = read_known(options.known, listing)
+  Inputs { commands: listing.commands, lexicon: words, costs: prices, alphabet, judged }
 }
 
 // Prints the report, and returns whether all is clear.
 fn check(inputs: Inputs, limit: Distance) -> Bool fails io.Error {
   spec sorted_out = vocabulary.pronounce(inputs.commands, inputs.lexicon)
   spec collisions = search.find_collisions(sorted_out.spoken, inputs.costs, limit)
+  spec unhidden = findings.without_hidden(collisions, inputs.judged else [])
 
-  // The report is given all that the search finds, among all the commands that can be checked.
-  claim before report.print(found, known, costs, alphabet) {
-    found == collisions
-      and known == sorted_out
+  // The report is given all that the search finds, among all the commands that can be checked,
+  // except what the known file hides.
+  claim before report.print(found, words, costs, alphabet) {
+    found.shown == unhidden
+      and words == sorted_out
       and identical(costs, inputs.costs)
       and identical(alphabet, inputs.alphabet)
   }
 
   claim if succeeds { report.print returned _ }
   claim if succeeds {
-    result == (collisions.is_empty() and sorted_out.unchecked.is_empty())
+    result == (unhidden.is_empty() and sorted_out.unchecked.is_empty())
   }
 
-  known = vocabulary.pronounce(inputs.commands, inputs.lexicon)
-  found = search.find_collisions(known.spoken, inputs.costs, limit)
-  report.print(found, known, inputs.costs, inputs.alphabet)
-  found.is_empty() and known.unchecked.is_empty()
+  words = vocabulary.pronounce(inputs.commands, inputs.lexicon)
+  found = findings.of(search.find_collisions(words.spoken, inputs.costs, limit), inputs.judged)
+  report.print(found, words, inputs.costs, inputs.alphabet)
+  found.shown.is_empty() and words.unchecked.is_empty()
 }
 
 fn main() -> u8 {

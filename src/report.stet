@@ -6,6 +6,7 @@ import ./alignment { Column }
 import ./collisions { Collision }
 import ./commands { Command }
 import ./costs { Costs }
+import ./findings { Findings }
 import ./outline { Block, Section }
 import ./scopes { Scope }
 import ./sounds { Alphabet }
@@ -18,21 +19,21 @@ table heading(section: Section) -> Str {
   :unchecked                     => "UNCHECKED"
 }
 
-// `found` is in order of rank.
-pub fn print(found: [Collision], vocabulary: Vocabulary, costs: Costs, alphabet: Alphabet)
+// The collisions are in order of rank.
+pub fn print(found: Findings, vocabulary: Vocabulary, costs: Costs, alphabet: Alphabet)
     fails io.Error {
   // Every block of the outline is printed, in order, and nothing else is.
   claim if succeeds {
-    io.printed() == outline.of(found, vocabulary.unchecked)
+    io.printed() == outline.of(found.shown, vocabulary.unchecked)
       .flat_map(block => text_of(block, found, vocabulary, costs, alphabet).bytes)
   }
 
-  print_blocks(outline.of(found, vocabulary.unchecked), found, vocabulary, costs, alphabet)
+  print_blocks(outline.of(found.shown, vocabulary.unchecked), found, vocabulary, costs, alphabet)
 }
 
 fn print_blocks(
   blocks: [Block],
-  found: [Collision],
+  found: Findings,
   vocabulary: Vocabulary,
   costs: Costs,
   alphabet: Alphabet,
@@ -49,18 +50,24 @@ fn print_blocks(
 
 fn text_of(
   block: Block,
-  found: [Collision],
+  found: Findings,
   vocabulary: Vocabulary,
   costs: Costs,
   alphabet: Alphabet,
 ) -> Text {
   match block {
     :heading(section) => "{heading(section)}\n\n"
-    :collision(at) =>
-      "{at + 1}. {describe(found[at])}\n{aligned_sounds(found[at], costs, alphabet)}\n"
+    :collision(at) => {
+      collision = found.shown[at]
+      mark = if found.worse.has(at) { "   worse than when it was judged\n" } else { "" }
+      "{at + 1}. {describe(collision)}\n{aligned_sounds(collision, costs, alphabet)}{mark}\n"
+    }
     :unknown_word(word, commands) => unknown_word(word, commands)
     :blank_line => "\n"
-    :totals => "{applications_line(vocabulary)}{summary(found.size, vocabulary)}\n"
+    :totals => {
+      hidden = if found.hidden_count is some(count) { "Known and not shown: {count}\n" } else { "" }
+      "{applications_line(vocabulary)}{hidden}{summary(found.shown.size, vocabulary)}\n"
+    }
   }
 }
 

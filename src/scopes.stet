@@ -22,6 +22,12 @@ pub fn shared(a: Scope, b: Scope) -> Scope? {
   :only(try Applications.of(ours.filter(application => theirs.has(application))))
 }
 
+// Whether `outer` takes in all of `inner`. No list does that for everywhere, however long it is.
+pub fn includes(outer: Scope, inner: Scope) -> Bool {
+  :only(allowed) = outer else return true
+  inner is :only(applications) and applications.all(application => allowed.has(application))
+}
+
 test "two scopes share just the applications that both have" {
   expect shared(:everywhere, :everywhere) == :everywhere
   expect shared(:everywhere, :only(["mail"])) == :only(["mail"])

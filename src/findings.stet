@@ -1,0 +1,68 @@
+// Which collisions the report shows, once those that the user has judged are set aside.
+import ./collisions { Collision }
+import ./judgments { Judgment, Phrases }
+
+pub data Findings {
+  shown: List<Collision>,
+  worse: Set<Size> = Set(),    // the positions of those that were judged, but are worse now
+  hidden_count: Size? = none,  // none if there's no known file
+}
+
+// Two phrases match in either order, and three only in the report's.
+pub spec fn matches(judgment: Judgment, collision: Collision) -> Bool {
+  ours = collision.command.command.phrase
+  match (judgment.phrases, collision.sounds_like) {
+    ([a, b], [other]) =>
+      (a == ours and b == other.command.phrase) or (b == ours and a == other.command.phrase)
+    ([a, b, c], [first, second]) =>
+      a == ours and b == first.command.phrase and c == second.command.phrase
+    else => false
+  }
+}
+
+pub spec fn is_matched(collision: Collision, judged: [Judgment]) -> Bool {
+  any judgment in judged { matches(judgment, collision) }
+}
+
+// One judgment has to do it by itself.
+pub spec fn is_hidden(collision: Collision, judged: [Judgment]) -> Bool {
+  any judgment in judged { matches(judgment, collision) and judgment.covers(collision) }
+}
+
+pub spec fn without_hidden(found: [Collision], judged: [Judgment]) -> [Collision] {
+  found.filter(collision => not is_hidden(collision, judged))
+}
+
+// `judged` is none if there's no known file.
+pub fn of(take found: List<Collision>, judged: [Judgment]?) -> Findings {
+  all = judged else return Findings { shown: found }
+  by_phrases = all.group_by(judgment => judgment.phrases)
+  found_count = found.size
+  var shown = List<Collision>(), worse = Set<Size>()
+  for collision in take found {
+    match verdict(collision, by_phrases) {
+      :hidden => continue
+      :worse => worse.add(shown.size)
+      :unjudged => {}
+    }
+
+    shown.push(collision)
+  }
+
+  Findings { hidden_count: found_count - shown.size, shown, worse }
+}
+
+type Verdict = unjudged | worse | hidden
+
+fn verdict(collision: Collision, by_phrases: Map<Phrases, List<Judgment>>) -> Verdict {
+  phrases = collision.phrases()
+  orders: List<Phrases> = if phrases is [a, b] { [[a, b], [b, a]] } else { [phrases] }
+  var so_far = Verdict.unjudged
+  for order in orders {
+    matching = by_phrases.get(order) else continue
+    if matching.any(judgment => judgment.covers(collision)) { return :hidden }
+    so_far = :worse
+  }
+
+  so_far
+}
