@@ -4,7 +4,7 @@ import unicode
 import ./lines
 import ./scopes { Applications, Scope }
 
-// What a command does when it's recognized.
+// What a command does when it's recognized. The worst comes first.
 pub type Effect = deletes | sends | edits | harmless
 
 // Each word is as `unicode.name_key` makes it, so that case doesn't matter.

@@ -17,6 +17,35 @@ pub fn Judgment.covers(self, collision: Collision) -> Bool {
     and collision.distance >= @distance
 }
 
+// The strictest judgment that hides this collision.
+pub fn Judgment.of(collision: Collision) -> Judgment {
+  var effect = collision.command.command.effect
+  for other in collision.sounds_like {
+    if Int(other.command.effect) < Int(effect) { effect = other.command.effect }
+  }
+
+  Judgment {
+    phrases: collision.phrases(),
+    scope: collision.scope,
+    effect,
+    distance: collision.distance,
+  }
+}
+
+// The line that `parse_line` reads as this judgment.
+pub fn Judgment.line(self) -> Text {
+  phrases = @phrases.map(phrase => phrase.join(" ")).join(" | ")
+  applications = match @scope {
+    :everywhere => " *"
+
+    // A name such as "#general" would begin a comment if it came after a space.
+    :only(names) =>
+      names.map(name => if name.starts_with("#") { name } else { " {name}" }).join(",")
+  }
+
+  "{phrases} |{applications} | {@effect.name} | {@distance}"
+}
+
 pub table Problem | message: LogLine {
   malformed       | "expected two or three phrases, their applications, an effect and a distance, as in: send | end | mail | sends | 0.60"
   bad_distance    | "a distance is a number from 0 up, with at most two decimal places"

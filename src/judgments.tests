@@ -40,3 +40,48 @@ test "anything else is a bad line" {
   expect parse_line(concat([[0xff], " | b | * | edits | 0"])) fails :not_utf8
   expect parse_line("# mine\ra | b | * | edits | 0") fails :odd_break
 }
+
+test "a judgment is written in the form that it's read in" {
+  line = each(
+    "send it | end | chat, mail | sends | 0.60",
+    "align | a | line | * | edits | 0.00",
+    "c# | see |#general,#random, mail | harmless | 12.05",
+  )
+  expect parse_line(line)?.line() == line
+}
+
+// Pieces of names that mean something in a line, or that change when their case is folded.
+table Piece      | text: Str {
+  letter         | "A"
+  hash           | "#"
+  star           | "*"
+  comma          | ","
+  space          | " "
+  no_break_space | "\u{a0}"
+  invisible      | "\u{200b}"
+  escape         | "\u{1b}"
+  accent         | "\u{301}"
+  iota_below     | "\u{345}"
+  sigma          | "Σ"
+  sharp_s        | "ẞ"
+  dotted_i       | "İ"
+  declaration    | "applications:"
+}
+
+type Pieces = List<Piece> where 1 <= it.size <= 4
+
+fn spelled(pieces: [Piece]) -> Text { pieces.map(piece => piece.text).join("") }
+
+test "whatever a command's phrase and applications are, their judgment reads back the same" (
+  words: Pieces,
+  first: Pieces,
+  second: Pieces,
+  effect: Effect,
+  distance: Distance,
+) {
+  line = "{spelled(words)}|{spelled(first)},{spelled(second)}|{effect.name}"
+  :command(command) = (commands.parse_line(line, 1) catch _ { return }) else return
+  phrases: Phrases = [command.phrase, command.phrase]
+  judgment = Judgment { phrases, scope: command.scope, effect, distance }
+  expect parse_line(judgment.line()) == judgment
+}

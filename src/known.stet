@@ -26,6 +26,22 @@ pub fn parse(contents: [u8], listing: Listing) -> Known {
   known
 }
 
+// A known file's new contents, and the judgments that were added to it.
+pub data Extended { contents: List<u8>, added: List<Judgment> }
+
+// Appends a line for each of `chosen` that the file doesn't have yet.
+pub fn extend(contents: [u8], chosen: [Judgment], listing: Listing) -> Extended {
+  var present = Set.of(parse(contents, listing).judgments), added = List<Judgment>()
+  for judgment in chosen {
+    if present.add(judgment) { added.push(judgment) }
+  }
+
+  is_mid_line = not contents.is_empty() and not contents.ends_with("\n")
+  line_break = if is_mid_line and not added.is_empty() { "\n" } else { "" }
+  new_lines = added.map(judgment => "{judgment.line()}\n").join("")
+  Extended { contents: concat([contents, line_break, new_lines]), added }
+}
+
 fn parse_line(line: [u8], line_number: Int, listing: Listing) -> Judgment? {
   parsed = judgments.parse_line(line) catch e {
     message = match e {

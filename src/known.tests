@@ -32,3 +32,25 @@ test "the commands file's declaration covers the known file too" {
   expect parse(slip, declared) fails BadLine { line_number: 1, .. }
   expect parse(slip, listing_of(mail)) succeeds
 }
+
+const send_line = "send it | end | mail | sends | 0.60\n"
+const end_line = "end | end | * | harmless | 0.00\n"
+
+// The file that results from adding the judgments of `chosen` to `file`.
+fn extended(file: Str, chosen: Str) -> Text {
+  listing = listing_of(mail)
+  extend(file, parse(chosen, listing).judgments, listing).contents.utf8_lossy()
+}
+
+test "new lines come after all that the file holds, and begin on a fresh line" {
+  whole = each("", "\n", "\u{feff}# Mine\r\n\r\n", "END|end|*|edits|.5  # fine \n")
+  expect extended(whole, send_line + end_line) == "{whole}{send_line}{end_line}"
+  unfinished = each("# mine", " ", "end | end | * | edits | 0", "# mine\r")
+  expect extended(unfinished, send_line) == "{unfinished}\n{send_line}"
+  expect extended(unfinished, "") == unfinished
+}
+
+test "no line is added twice" {
+  expect extended("", send_line + end_line + send_line) == send_line + end_line
+  expect extended(end_line, end_line + send_line) == end_line + send_line
+}
