@@ -26,12 +26,13 @@ pub fn parse(contents: [u8], listing: Listing) -> Known {
   known
 }
 
-// A known file's new contents, and the judgments that were added to it.
-pub data Extended { contents: List<u8>, added: List<Judgment> }
+// A known file's new contents, all the judgments that they hold, and those of them that are new.
+pub data Extended { contents: List<u8>, judgments: List<Judgment>, added: List<Judgment> }
 
 // Appends a line for each of `chosen` that the file doesn't have yet.
 pub fn extend(contents: [u8], chosen: [Judgment], listing: Listing) -> Extended {
-  var present = Set.of(parse(contents, listing).judgments), added = List<Judgment>()
+  earlier = parse(contents, listing).judgments
+  var present = Set.of(earlier), added = List<Judgment>()
   for judgment in chosen {
     if present.add(judgment) { added.push(judgment) }
   }
@@ -39,7 +40,12 @@ pub fn extend(contents: [u8], chosen: [Judgment], listing: Listing) -> Extended 
   is_mid_line = not contents.is_empty() and not contents.ends_with("\n")
   line_break = if is_mid_line and not added.is_empty() { "\n" } else { "" }
   new_lines = added.map(judgment => "{judgment.line()}\n").join("")
-  Extended { contents: concat([contents, line_break, new_lines]), added }
+  extended = concat([contents, line_break, new_lines])
+
+  // The next run will read these bytes, so a line that it would misread must never be saved.
+  reread = parse(extended, listing).judgments
+  if reread != earlier + added { panic("a judgment reads back as it was written") }
+  Extended { contents: extended, judgments: reread, added }
 }
 
 fn parse_line(line: [u8], line_number: Int, listing: Listing) -> Judgment? {

@@ -1,18 +1,21 @@
 // soundalike COMMANDS --pronunciations FILE... --costs FILE [--sounds FILE] [--max-distance N]
-//   [--known FILE]
+//   [--known FILE [--remember LIST]]
 //
 // Reads the input files, and prints the collisions among the commands.
 import cli
 import io
-import ./commands { Command, Listing }
+import printf
+import ./collisions { Collision }
+import ./commands { Listing }
 import ./costs { Costs, Distance }
 import ./findings
 import ./judgments { Judgment }
-import ./known { Known }
+import ./known { BadLine, Extended }
 import ./lexicon { Lexicon }
 import ./lines
 import ./report
 import ./search
+import ./selection
 import ./sounds { Accepted, Alphabet }
 import ./vocabulary
 
@@ -25,6 +28,7 @@ data Options {
   sounds: cli.File?,  // the sounds to accept in place of CMUdict's 39, such as: s n d t
   max_distance: Distance = 1,  // the furthest apart to report, where one unrelated sound is 1
   known: cli.File?,  // judged collisions to hide, such as: send | end | mail | sends | 0.60
+  remember: Text?,  // collisions of the report to add to the known file, such as: 2,4-6,minor
 }
 
 type Files = List<cli.File> where it.size > 0
@@ -35,20 +39,26 @@ Options is cli.Cli {
   costs as "-c --costs FILE",
   sounds as "-s --sounds FILE",
   max_distance as "-d --max-distance N",
-  known as "-k --known FILE"
+  known as "-k --known FILE",
+  remember as "-r --remember LIST"
 }
 
 type BadInput { message: LogLine }
+type Unsaved { message: LogLine }
+
+// Which collisions to remember, and where.
+type Request { file: cli.File, path: Path, items: List<selection.Item> }
 
 type Inputs {
-  commands: List<Command>,
+  listing: Listing,
   lexicon: Lexicon,
   costs: Costs,
   alphabet: Alphabet,
   judged: List<Judgment>?,  // none if there's no known file
+  request: Request?,
 }
   // A report is always about at least one command, so "all clear" can't mean that none was read.
-  claim not @commands.is_empty()
+  claim not @listing.commands.is_empty()
 
 // Passes each line and its number to `handle`, and says where any problem is.
 fn read_lines(
@@ -97,27 +107,54 @@ fn read_sounds(listed: cli.File?) -> Accepted {
   accepted
 }
 
-fn parse_known(file: cli.File, contents: [u8], listing: Listing) -> Known {
-  known.parse(contents, listing) catch e {
-    fail BadInput { message: "{file}: line {e.line_number}: {e.message}" }
+fn bad_known_line(file: cli.File, line: BadLine) -> BadInput {
+  BadInput { message: "{file}: line {line.line_number}: {line.message}" }
+}
+
+fn bad_list(problem: selection.Problem) -> BadInput {
+  BadInput { message: "--remember: {problem.message()}" }
+}
+
+// An empty list of costs, words or sounds would pass for a known file, and -r would spoil it.
+fn refuse_other_input(file: cli.File, options: Options) {
+  var others = [options.costs] + options.pronunciations
+  if options.sounds is some(listed) { others.push(listed) }
+  for other in others {
+    is_same = io.is_same_file(file.path(), other.path()) catch e {
+      fail BadInput { message: "{e}" }
+    }
+
+    if is_same {
+      fail BadInput { message: "{file}: the known file can't also be another input" }
+    }
   }
 }
 
-fn read_known(named: cli.File?, listing: Listing) -> List<Judgment>? {
-  file = try named
+fn read_known(options: Options, listing: Listing) -> List<Judgment>? {
+  file = try options.known
   contents = io.reader(file.path()).read_all() catch e {
+    // With -r, it's saving the file that will create it, or say why it can't.
+    if options.remember is not none and e.reason is :missing | :not_folder { return [] }
     fail BadInput { message: "{file}: {e.reason}" }
   }
 
-  Known { judgments: judged, stale } = parse_known(file, contents, listing)
-  for line in stale {
+  if options.remember is not none { refuse_other_input(file, options) }
+  parsed = known.parse(contents, listing) catch e { fail bad_known_line(file, e) }
+  for line in parsed.stale {
     phrase = line.phrase.join(" ")
     Log.line(
       "soundalike: warning: {file}: line {line.line_number}: no command has this phrase: {phrase}"
     )
   }
 
-  judged
+  parsed.judgments
+}
+
+fn read_request(options: Options) -> Request? {
+  list = try options.remember
+  file = options.known else fail BadInput { message: "--remember needs --known (see --help)" }
+  items = selection.parse(list) catch e { fail bad_list(e) }
+  Request { file, path: file.path(), items }
 }
 
 fn read_inputs(options: Options) -> Inputs {
@@ -131,9 +168,10 @@ fn read_inputs(options: Options) -> Inputs {
   }
 
   claim if succeeds {
-    any read_commands(_) returned listed { result.commands == listed.commands }
+    any read_commands(_) returned listed { result.listing.commands == listed.commands }
   }
 
+  request = read_request(options)
   listing = read_commands(options.commands)
   var words = Lexicon.new(), prices = Costs.new()
   var alphabet = Alphabet.new(read_sounds(options.sounds))
@@ -144,32 +182,77 @@ fn read_inputs(options: Options) -> Inputs {
   pronounced_count = alphabet.all_names().size
   read_lines(options.costs, (line, _) => prices.add_line(line, edit alphabet))
   warn_of_unused(alphabet.all_names()[pronounced_count..])
-  judged = read_known(options.known, listing)
-  Inputs { commands: listing.commands, lexicon: words, costs: prices, alphabet, judged }
+  judged = read_known(options, listing)
+  Inputs { listing, lexicon: words, costs: prices, alphabet, judged, request }
 }
 
-// Prints the report, and returns whether all is clear.
-fn check(inputs: Inputs, limit: Distance) -> Bool fails io.Error {
-  spec sorted_out = vocabulary.pronounce(inputs.commands, inputs.lexicon)
+// Adds the collisions that `request` chooses to the known file, and returns all that it then holds.
+fn remember(request: Request, found: [Collision], inputs: Inputs) -> List<Judgment> {
+  shown = findings.of(found, inputs.judged).shown
+  positions = selection.choose(request.items, shown) catch e { fail bad_list(e) }
+  saved = save_judgments(request, positions.map(at => Judgment.of(shown[at])), inputs.listing)
+  for judgment in saved.added {
+    io.print_error(printf.replace_control_chars(judgment.line()))
+  }
+
+  saved.judgments
+}
+
+// The file is read again, since another run or an editor may have added to it during the search.
+// It's replaced whole, since a torn line that ended in "0." would hide more than was judged.
+fn save_judgments(request: Request, chosen: [Judgment], listing: Listing) -> Extended {
+  var saved: Extended? = none
+  io.update(request.path, contents => {
+    extended = known.extend(contents else [], chosen, listing)
+    saved = extended
+    extended.contents
+  }) catch e {
+    match e {
+      BadLine(line) => fail bad_known_line(request.file, line)
+      io.Error(cause) => fail Unsaved {
+        message: "{request.file}: can't be written: {cause.reason}",
+      }
+    }
+  }
+
+  saved else panic("an update that succeeds has called its function")
+}
+
+// Remembers what was asked for, prints the report, and returns whether all is clear.
+fn check(inputs: Inputs, limit: Distance) -> Bool fails BadInput | Unsaved | io.Error {
+  spec sorted_out = vocabulary.pronounce(inputs.listing.commands, inputs.lexicon)
   spec collisions = search.find_collisions(sorted_out.spoken, inputs.costs, limit)
-  spec unhidden = findings.without_hidden(collisions, inputs.judged else [])
 
   // The report is given all that the search finds, among all the commands that can be checked,
   // except what the known file hides.
   claim before report.print(found, words, costs, alphabet) {
-    found.shown == unhidden
-      and words == sorted_out
+    words == sorted_out
       and identical(costs, inputs.costs)
       and identical(alphabet, inputs.alphabet)
+      and if inputs.request is none {
+        found.shown == findings.without_hidden(collisions, inputs.judged else [])
+      } else {
+        any remember(_, _, _) returned judged {
+          found.shown == findings.without_hidden(collisions, judged)
+        }
+      }
   }
 
-  claim if succeeds { report.print returned _ }
   claim if succeeds {
-    result == (unhidden.is_empty() and sorted_out.unchecked.is_empty())
+    any report.print(found, _, _, _) returned _ {
+      result == (found.shown.is_empty() and sorted_out.unchecked.is_empty())
+    }
   }
 
-  words = vocabulary.pronounce(inputs.commands, inputs.lexicon)
-  found = findings.of(search.find_collisions(words.spoken, inputs.costs, limit), inputs.judged)
+  words = vocabulary.pronounce(inputs.listing.commands, inputs.lexicon)
+  all = search.find_collisions(words.spoken, inputs.costs, limit)
+  judged = if inputs.request is some(request) {
+    remember(request, all, inputs)
+  } else {
+    inputs.judged
+  }
+
+  found = findings.of(all, judged)
   report.print(found, words, inputs.costs, inputs.alphabet)
   found.shown.is_empty() and words.unchecked.is_empty()
 }
@@ -196,7 +279,11 @@ fn main() -> u8 {
   options = cli.read<Options>("soundalike", reject_repeats: true) catch e { return cli.report(e) }
   inputs = read_inputs(options) catch e { return io.report(2, "soundalike: {e.message}") }
   is_clear = check(inputs, options.max_distance) catch e {
-    return io.report(3, "soundalike: the report is incomplete: {e}")
+    return match e {
+      BadInput(problem) => io.report(2, "soundalike: {problem.message}")
+      Unsaved(problem) => io.report(3, "soundalike: {problem.message}")
+      io.Error(cause) => io.report(3, "soundalike: the report is incomplete: {cause}")
+    }
   }
 
   if is_clear { 0 } else { 1 }

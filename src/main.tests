@@ -1,6 +1,6 @@
 // These tests run the real main on a simulated machine.
 import random { Rng }
-import server/scenarios { CommandResult, run_command, start_command, write_file }
+import server/scenarios { CommandResult, read_file, run_command, start_command, write_file }
 import ./commands { Effect }
 import ./model { Entry, Finding, Phone, Place, Prices, Ways }
 
@@ -592,6 +592,139 @@ test "a bad, missing or second known file is refused" with scenarios {
       == refusal("known: line 2: a distance is a number from 0 up, with at most two decimal places")
     expect run_command("{everything} -k none") == refusal("none: no such file or folder")
     expect run_command("{with_known} -k known") == refusal("--known was given twice (see --help)")
+  })
+}
+
+const send_line = "send | end | chat, mail | sends | 0.60\n"
+
+const align_lines =
+  "align | a | line | editor | edits | 0.00\nalign | line | editor | edits | 0.40\n"
+
+test "what's remembered is added to a new file, shown, and hidden from then on" with scenarios {
+  one_left = """
+    COULD DELETE OR SEND SOMETHING
+
+    1. "send" sounds like "end" in chat and mail, at distance 0.60
+       line 1, sends     S    EH  N  D
+       line 2, harmless  -    EH  N  D
+       cost              0.6
+
+    Applications: chat (1), editor (3), mail (1)
+    Known and not shown: 2
+    1 collision among 5 checked commands, with 0 unchecked.
+
+    """
+  none_left = """
+    Applications: chat (1), editor (3), mail (1)
+    Known and not shown: 3
+    0 collisions among 5 checked commands, with 0 unchecked.
+
+    """
+  with_judgments(small_set, none, () => {
+    expect run_command("{with_known} -r minor")
+      == CommandResult { exit_code: 1, stdout: one_left, stderr: align_lines }
+    expect run_command("{with_known} -r 1")
+      == CommandResult { stdout: none_left, stderr: send_line }
+    expect run_command("{with_known} -r 1") == refusal("--remember: the report has no collision 1")
+    expect run_command("{with_known} --remember minor") == CommandResult { stdout: none_left }
+    expect run_command(with_known) == CommandResult { stdout: none_left }
+    expect read_file("known") == align_lines + send_line
+  })
+}
+
+test "a worse collision gets a new line, and its earlier one stays" with scenarios {
+  earlier = "right | write | editor, mail | edits | 0.00"
+  stderr = "upup | up | up | mail | deletes | 0.00\nright | write | * | edits | 0.00\n"
+  stdout = """
+    Applications: mail (1)
+    Known and not shown: 2
+    0 collisions among 4 checked commands, with 0 unchecked.
+
+    """
+  with_judgments(declared_set, earlier, () => {
+    expect run_command("{with_known} -r 1-2,2") == CommandResult { stdout, stderr }
+    expect read_file("known") == "{earlier}\n{stderr}"
+  })
+}
+
+test "a missing file is created even if there's nothing minor to remember" with scenarios {
+  with_judgments("send | * | sends\nend | * | harmless", none, () => {
+    outcome = run_command("{with_known} -r minor")
+    expect read_file("known") == ""
+    expect outcome.exit_code == 1 and outcome == run_command(with_known)
+  })
+}
+
+test "two collisions that make the same line add it once, with deletes before sends"
+    with scenarios {
+  with_judgments(
+    "send | * | sends\nend | mail | deletes\nsend | chat | sends\nend | mail | deletes",
+    none,
+    () => {
+      expect run_command("{with_known} -r 1-4").exit_code == 0
+      expect read_file("known") == """
+        send | send | chat | sends | 0.00
+        end | end | mail | deletes | 0.00
+        send | end | mail | deletes | 0.60
+
+        """
+    },
+  )
+}
+
+test "a name with a # or a control character is hidden once it's remembered" with scenarios {
+  with_judgments("c#\u{1b} |#general,mail | sends\nend | * | harmless", none, () => {
+    write_file("mine", "c#\u{1b} S EH N D")
+    expect run_command("{with_known} -p mine -r 1").stderr
+      == "c#\u{fffd} | end |#general, mail | sends | 0.60\n"
+    expect run_command("{with_known} -p mine").exit_code == 0
+  })
+}
+
+test "after bad input, there's no report and the known file is as it was" with scenarios {
+  judged = each<Str?>(none, "# mine")
+  malformed = "expected numbers, ranges or minor, with commas between them, as in: 2,4-6,minor"
+  with_judgments(small_set, judged, () => {
+    refused = [
+      ("{everything} -r 1", "--remember needs --known (see --help)"),
+      ("{with_known} -r 1 -r 2", "--remember was given twice (see --help)"),
+      ("{with_known} -r 1,", "--remember: {malformed}"),
+      ("{with_known} -r 1,3-2", "--remember: the range 3-2 is backward"),
+      ("{with_known} -r 1-4", "--remember: the report has no collision 4"),
+      ("{with_known} -r 1 -p none", "none: no such file or folder"),
+    ]
+    for (arguments, message) in refused {
+      expect run_command(arguments) == refusal(message)
+      expect read_file("known") == judged
+    }
+
+    write_file("known", "send | end | * | sends | near")
+    expect run_command("{with_known} -r 1")
+      == refusal("known: line 1: a distance is a number from 0 up, with at most two decimal places")
+    expect read_file("known") == "send | end | * | sends | near"
+  })
+}
+
+test "judgments aren't added to another input that's still empty" with scenarios {
+  with_judgments(small_set, "", () => {
+    expect run_command(
+      "commands -p words -k known -r minor {each("-c known", "-c costs -p ./known")}"
+    ) == refusal("known: the known file can't also be another input")
+    expect read_file("known") == ""
+  })
+}
+
+test "a known file that can't be written exits with 3, and there's no report" with scenarios {
+  with_judgments(small_set, "# mine", () => {
+    expect run_command("{everything} -k nowhere/known -r 1") == CommandResult {
+      exit_code: 3,
+      stderr: "soundalike: nowhere/known: can't be written: no such file or folder\n",
+    }
+
+    scenarios.set_disk_fault(:full)
+    outcome = run_command("{with_known} -r 1")
+    expect outcome.exit_code == 3 and outcome.stdout == ""
+    expect read_file("known") == "# mine"
   })
 }
 
