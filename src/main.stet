@@ -201,21 +201,40 @@ fn remember(request: Request, found: [Collision], inputs: Inputs) -> List<Judgme
 // The file is read again, since another run or an editor may have added to it during the search.
 // It's replaced whole, since a torn line that ended in "0." would hide more than was judged.
 fn save_judgments(request: Request, chosen: [Judgment], listing: Listing) -> Extended {
-  var saved: Extended? = none
+  var saved: Extended? = none, earlier_size: Size? = none
   io.update(request.path, contents => {
     extended = known.extend(contents else [], chosen, listing)
-    saved = extended
+    (saved, earlier_size) = (extended, contents?.size)
     extended.contents
   }) catch e {
     match e {
       BadLine(line) => fail bad_known_line(request.file, line)
-      io.Error(cause) => fail Unsaved {
-        message: "{request.file}: can't be written: {cause.reason}",
+      io.Error(cause) => {
+        message: LogLine = "{request.file}: can't be written: {cause.reason}"
+        if saved is some(extended) {
+          take_back(request.path, extended.contents, earlier_size) catch _ {
+            fail Unsaved { message: "{message}, and it may have the new lines" }
+          }
+        }
+
+        fail Unsaved { message }
       }
     }
   }
 
   saved else panic("an update that succeeds has called its function")
+}
+
+// An update can fail after the new file has taken its place, if the folder can't be synced. Cutting
+// the new lines off can't lose the earlier ones, as saving those again on a failing disk could.
+fn take_back(path: Path, written: [u8], earlier_size: Size?) {
+  now = io.read(path) catch io.Error { reason: :missing, .. } { return }
+  if now != written or earlier_size == written.size { return }
+  if earlier_size is some(size) {
+    io.open_to_write(path, create: false, durable: false).resize(size)
+  } else {
+    io.remove(path, durable: false)
+  }
 }
 
 // Remembers what was asked for, prints the report, and returns whether all is clear.

@@ -1,6 +1,9 @@
 // These tests run the real main on a simulated machine.
 import random { Rng }
-import server/scenarios { CommandResult, read_file, run_command, start_command, write_file }
+import server/scenarios {
+  CommandResult, check_all_or_nothing, check_concurrent, read_file, run_command, start_command,
+  write_file,
+}
 import ./commands { Effect }
 import ./model { Entry, Finding, Phone, Place, Prices, Ways }
 
@@ -725,6 +728,51 @@ test "a known file that can't be written exits with 3, and there's no report" wi
     outcome = run_command("{with_known} -r 1")
     expect outcome.exit_code == 3 and outcome.stdout == ""
     expect read_file("known") == "# mine"
+  })
+}
+
+test "wherever the disk fails, exiting with 3 leaves the known file as it was" with scenarios {
+  (before, after) = each<(Str?, Text)>((none, send_line), ("# mine", "# mine\n{send_line}"))
+  with_judgments(small_set, before, () => {
+    scenarios.set_disk_fault(:error_after(each(0..4)), optional: true)
+    outcome = run_command("{with_known} -r 1")
+    if outcome.exit_code == 3 {
+      expect outcome.stdout == "" and read_file("known") == before
+    } else {
+      expect outcome.exit_code == 1 and read_file("known") == after
+    }
+  })
+}
+
+test "whatever fails, the known file has all of the new lines or none" with scenarios {
+  set_time_limit(120s)
+  with_judgments(
+    "align | * | edits\na | * | edits\nline | * | harmless",
+    each(none, some("# mine"[..])),
+    () => { check_all_or_nothing("{with_known} -r minor") },
+  )
+}
+
+test "two runs that remember at once keep each other's judgments, and repeat none" with scenarios {
+  set_time_limit(120s)
+  with_judgments(small_set, each(none, some("# mine"[..])), () => {
+    check_concurrent(
+      "{with_known} -r minor",
+      "{everything} -d {each("0", "0.6")} -k known -r minor",
+    )
+  })
+}
+
+test "so do two that remember different collisions" with scenarios {
+  set_time_limit(120s)
+  with_judgments(small_set, "# mine", () => {
+    simulate(only: [], () => {
+      processes = ["1", "minor"].map(list => start_command("{with_known} -r {list}"))
+      for process in processes { expect process.wait_for_exit(1m) is 0 | 1 }
+    })
+
+    expect read_file("known") is some(file)
+      and ["# mine\n{send_line}{align_lines}", "# mine\n{align_lines}{send_line}"].has(file)
   })
 }
 
