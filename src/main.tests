@@ -801,9 +801,18 @@ data World {
   prices: Prices,
   limit: Int,
   declared: List<Text> = [],
+  judged: List<Judged>? = none,  // the known file's lines, if there's one
 }
 
 data Line { phrase: List<Size>, place: Place, effect: Effect }
+
+// A line of the known file. Its applications are none for "*".
+data Judged {
+  phrases: List<Text>,
+  applications: List<model.Application>?,
+  effect: Effect,
+  hundredths: Int,
+}
 
 fn draw_world(edit rng: Rng) -> World {
   words =
@@ -860,18 +869,106 @@ fn World.findings(self) -> List<Finding> {
 
 fn World.label(self, at: Int) -> Text { "line {@line_number(at)}, {@lines[at].effect.name}" }
 
-fn World.title(self, finding: Finding) -> Text {
+fn World.phrases_of(self, finding: Finding) -> List<Text> {
+  finding.2.map(at => @lines[at].spelling())
+}
+
+// Returns none for everywhere.
+fn World.applications_of(self, finding: Finding) -> List<model.Application>? {
   involved = finding.2.map(at => @lines[at])
-  phrases = involved.map(line => "\"{line.spelling()}\"")
-  common =
-    model.Application.all.filter(one => involved.all(line => line.place.applications.has(one)))
-  place = if involved.all(line => line.place == :anywhere) {
-    "everywhere"
-  } else {
+  if involved.all(line => line.place == :anywhere) { return none }
+  model.Application.all.filter(one => involved.all(line => line.place.applications.has(one)))
+}
+
+fn World.title(self, finding: Finding) -> Text {
+  phrases = @phrases_of(finding).map(phrase => "\"{phrase}\"")
+  place = if @applications_of(finding) is some(common) {
     "in {common.map(one => one.name).join(" and ")}"
+  } else {
+    "everywhere"
   }
 
   "{phrases[0]} sounds like {phrases[1..].join(" + ")} {place}, at distance {model.decimal(finding.1)}"
+}
+
+fn Judged.line(self) -> Text {
+  applications = @applications.map(listed => listed.map(one => one.name).join(", ")) else "*"
+  "{@phrases.join(" | ")} | {applications} | {@effect.name} | {model.decimal(@hundredths)}\n"
+}
+
+fn World.known_file(self) -> Text { (@judged else []).map(judged => judged.line()).join("") }
+
+fn World.lines_matching(self, finding: Finding) -> List<Judged> {
+  phrases = @phrases_of(finding)
+  (@judged else []).filter(judged => {
+    judged.phrases == phrases or (phrases.size == 2 and judged.phrases == phrases.reversed())
+  })
+}
+
+fn World.hides(self, finding: Finding) -> Bool {
+  @lines_matching(finding).any(judged => {
+    is_named = match (judged.applications, @applications_of(finding)) {
+      (none, _) => true
+      (some(_), none) => false
+      (some(named), some(common)) => common.all(one => named.has(one))
+    }
+
+    is_named and finding.0 >= model.rank_of([judged.effect]) and finding.1 >= judged.hundredths
+  })
+}
+
+fn World.warnings(self) -> Text {
+  in_use = @lines.map(line => line.spelling())
+  var warnings = ""
+  for at, judged in @judged else [] {
+    phrase = judged.phrases.first_where(one => not in_use.has(one)) else continue
+    warnings.add(
+      "soundalike: warning: known: line {at + 1}: no command has this phrase: {phrase}\n"
+    )
+  }
+
+  warnings
+}
+
+// The line that -r should write.
+fn World.judgment_of(self, finding: Finding) -> Judged {
+  effects = finding.2.map(at => @lines[at].effect)
+  in_order: List<Effect> = [:deletes, :sends, :edits, :harmless]
+  Judged {
+    phrases: @phrases_of(finding),
+    applications: @applications_of(finding),
+    effect: in_order.filter(effect => effects.has(effect))[0],
+    hundredths: finding.1,
+  }
+}
+
+// Lines drawn from nothing would hardly ever match. So each begins as a collision's own, even one
+// that's beyond the limit, and then any of its parts may be changed.
+fn World.draw_judged(self, edit rng: Rng) -> List<Judged> {
+  near = World { ..self, limit: @limit + 20 }.findings()
+  var drawn = List<Judged>()
+  for finding in near.flat_map(finding => List.filled(rng.below(3), finding)) {
+    var judged = @judgment_of(finding)
+    if rng.below(3) == 0 { rng.shuffle(edit judged.phrases) }
+    if rng.below(8) == 0 {
+      judged.phrases[rng.below(judged.phrases.size)] = "w{rng.below(9)}"
+    }
+
+    if rng.below(3) == 0 {
+      listed = model.Application.all.filter(_ => rng.below(4) > 0)
+      judged.applications = if listed.is_empty() or rng.below(4) == 0 { none } else { listed }
+    }
+
+    if rng.below(3) == 0 { judged.effect = Effect.all[rng.below(Effect.all.size)] }
+    if rng.below(3) == 0 {
+      judged.hundredths = max(judged.hundredths + rng.below(3) - 1, 0)
+    }
+
+    drawn.push(judged)
+  }
+
+  rng.shuffle(edit drawn)
+  drawn
 }
 
 // Reads the sounds of the commands at `positions` from their row of the report.
@@ -921,9 +1018,11 @@ fn World.last_paragraph(self, collision_count: Int, unchecked_count: Int) -> Tex
   })
 
   applications = if counts.is_empty() { "" } else { "Applications: {counts.join(", ")}\n" }
+  hidden_count = @findings().size - collision_count
+  hidden = if @judged is none { "" } else { "Known and not shown: {hidden_count}\n" }
   found = collision_count.with_noun("collision", "collisions")
   checked = (@lines.size - unchecked_count).with_noun("checked command", "checked commands")
-  "{applications}{found} among {checked}, with {unchecked_count} unchecked.\n"
+  "{applications}{hidden}{found} among {checked}, with {unchecked_count} unchecked.\n"
 }
 
 fn World.expect_report(self, outcome: CommandResult) {
@@ -932,7 +1031,7 @@ fn World.expect_report(self, outcome: CommandResult) {
     return
   }
 
-  findings = @findings()
+  findings = @findings().filter(finding => not @hides(finding))
   paragraphs = outcome.stdout.split_text("\n\n").list()
   var next = 0, number = 0
   for rank, heading in ["COULD DELETE OR SEND SOMETHING", "COULD EDIT SOMETHING", "HARMLESS"] {
@@ -942,7 +1041,11 @@ fn World.expect_report(self, outcome: CommandResult) {
     next += 1
     for finding in section {
       number += 1
-      rows = paragraphs[next].lines()
+      var rows = paragraphs[next].lines()
+      if not @lines_matching(finding).is_empty() {
+        expect rows.pop() == "   worse than when it was judged"
+      }
+
       expect rows[0] == "{number}. {@title(finding)}"
       @expect_alignment(rows[1..], finding)
       next += 1
@@ -954,20 +1057,78 @@ fn World.expect_report(self, outcome: CommandResult) {
   if unchecked_count > 0 { ending = ["UNCHECKED", @unchecked_paragraph()] + ending }
   expect paragraphs[next..].join("\n\n") == ending.join("\n\n")
   expect outcome.exit_code == if findings.is_empty() and unchecked_count == 0 { 0 } else { 1 }
-  expect outcome.stderr == ""
+  expect outcome.stderr == @warnings()
+}
+
+fn World.with_files(self, scene: fn()) {
+  files: [(Str, [u8])] = [
+    ("commands", @commands_file()),
+    ("words", @words_file()),
+    ("costs", @prices.file()),
+    ("known", @known_file()),
+  ]
+  scenarios.run(main, autostart: false, files: files, scene)
 }
 
 test "every line of the report agrees with the model" (seed: u64) with scenarios {
   set_time_limit(120s)
   var rng = random.new(seed)
   world = draw_world(edit rng)
-  files: [(Str, [u8])] = [
-    ("commands", world.commands_file()),
-    ("words", world.words_file()),
-    ("costs", world.prices.file()),
-  ]
-  scenarios.run(main, autostart: false, files: files, () => {
+  world.with_files(() => {
     world.expect_report(run_command("{everything} -d {model.decimal(world.limit)}"))
+  })
+}
+
+test "so it does with a known file" (seed: u64) with scenarios {
+  set_time_limit(120s)
+  var rng = random.new(seed), world = draw_world(edit rng)
+  world.judged = world.draw_judged(edit rng)
+  world.with_files(() => {
+    world.expect_report(run_command("{everything} -d {model.decimal(world.limit)} -k known"))
+  })
+}
+
+// Returns a list for -r, and the collisions that it chooses. Its items may overlap, in any order.
+fn draw_list(shown: [Finding], edit rng: Rng) -> (Text, List<Finding>) {
+  var items = List<Text>(), is_chosen = List.filled(shown.size, false)
+  for _ in 0..=rng.below(3) {
+    if shown.is_empty() or rng.below(4) == 0 {
+      items.push("minor")
+      for at, finding in shown {
+        if finding.0 > 0 { is_chosen[at] = true }
+      }
+    } else {
+      first = rng.below(shown.size)
+      last = if rng.below(2) == 0 { first } else { first + rng.below(shown.size - first) }
+      items.push(if first == last { "{first + 1}" } else { "{first + 1}-{last + 1}" })
+      for at in first..=last { is_chosen[at] = true }
+    }
+  }
+
+  positions = List.filled_by(shown.size, at => at).filter(at => is_chosen[at])
+  (items.join(","), positions.map(at => shown[at]))
+}
+
+test "-r adds the model's lines, and reports as the next run does" (seed: u64) with scenarios {
+  set_time_limit(120s)
+  var rng = random.new(seed), before = draw_world(edit rng)
+  earlier = before.draw_judged(edit rng)
+  before.judged = earlier
+  (list, chosen) =
+    draw_list(before.findings().filter(finding => not before.hides(finding)), edit rng)
+  var added = List<Judged>()
+  for finding in chosen { added.push_unique(before.judgment_of(finding)) }
+  after = World { ..before, judged: earlier + added }
+  expect chosen.all(finding => after.hides(finding))
+
+  arguments = "{everything} -d {model.decimal(before.limit)} -k known"
+  before.with_files(() => {
+    remembering = run_command("{arguments} -r {list}")
+    expect read_file("known") == after.known_file()
+    next = run_command(arguments)
+    after.expect_report(next)
+    stderr = next.stderr + added.map(judged => judged.line()).join("")
+    expect remembering == CommandResult { ..next, stderr }
   })
 }
 

@@ -149,16 +149,17 @@ fn finding(entries: [Entry], positions: List<Int>, prices: Prices) -> Finding? {
 
   rest = involved[1..].flat_map(entry => entry.words)
   distance = hundredths_between(involved[0].words, rest, prices)
-  effects = involved.map(entry => entry.effect)
-  rank = if effects.has(:deletes) or effects.has(:sends) {
+  (rank_of(involved.map(entry => entry.effect)), distance, positions)
+}
+
+pub fn rank_of(effects: [Effect]) -> Int {
+  if effects.has(:deletes) or effects.has(:sends) {
     0
   } else if effects.has(:edits) {
     1
   } else {
     2
   }
-
-  (rank, distance, positions)
 }
 
 // Every group of commands that are active together, however far apart they are.
