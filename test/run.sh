@@ -29,6 +29,17 @@ printf 'write | * | edits\nright | mail | sends\n' > commands
 expect_exit 1 "$PROGRAM" commands -p words -c costs
 expect_text out '1. "write" sounds like "right" in mail, at distance 0.25'
 
+printf '# mine' > known
+expect_exit 0 "$PROGRAM" commands -p words -c costs -k known -r 1
+expect_text err 'write | right | mail | sends | 0.25'
+printf '# mine\nwrite | right | mail | sends | 0.25\n' | cmp - known
+expect_exit 0 "$PROGRAM" commands -p words -c costs -k known
+expect_text out 'Known and not shown: 1'
+
+expect_exit 3 "$PROGRAM" commands -p words -c costs -k missing/known -r 1
+expect_text err "can't be written"
+test ! -s out
+
 printf 'W R AY\n' > sounds
 expect_exit 2 "$PROGRAM" commands -p words -c costs -s sounds
 expect_text err 'words: line 1: "T" isn'

@@ -1,6 +1,7 @@
 #!/bin/sh
 # Runs the built program on a list as long as CMUdict, and on more commands than a large voice setup
-# has. Two collisions are planted among them. Set COMMANDS to try another number.
+# has. Two collisions are planted among them. Then it remembers every collision, in a known file
+# that has 20,000 lines already. Set COMMANDS to try another number of commands.
 set -eu
 
 awk -v count="${COMMANDS:-5000}" '
@@ -28,10 +29,16 @@ awk -v count="${COMMANDS:-5000}" '
     for (n = 0; n < count; n++) {
       phrase = ""
       for (size = 1 + below(4); size > 0; size--) phrase = phrase "w" below(1500) " "
+      phrases[n] = phrase
       print phrase "| " (n % 2 ? "*" : "app" below(10)) " | " effects[1 + below(4)] > "commands"
     }
     print "sendit | mail | sends\nsand | * | harmless\nit | * | harmless" > "commands"
     print "send | mail | sends" > "commands"
+
+    print "send | sand | mail | deletes | 0.30" > "known"
+    for (n = 1; n < 20000; n++) {
+      print phrases[below(count)] "| " phrases[below(count)] "| app1, app2 | edits | 0.50" > "known"
+    }
   }'
 
 start=$(date +%s)
@@ -41,3 +48,18 @@ echo "$(tail -n 1 out) That took $(( $(date +%s) - start )) s."
 test "$code" = 1
 grep -qF '"sendit" sounds like "sand" + "it" in mail, at distance 0.30' out
 grep -qF '"sand" sounds like "send" in mail, at distance 0.30' out
+
+total=$(tail -n 1 out | cut -d ' ' -f 1 | tr -d ,)
+cp known earlier
+start=$(date +%s)
+code=0
+"$PROGRAM" commands -p words -c costs -k known > out || code=$?
+test "$code" = 1
+shown=$(tail -n 1 out | cut -d ' ' -f 1 | tr -d ,)
+test "$shown" -lt "$total"
+grep -qx "Known and not shown: $((total - shown))" out
+"$PROGRAM" commands -p words -c costs -k known -r "1-$shown" > out 2> added
+echo "Hiding and remembering them took $(( $(date +%s) - start )) s."
+grep -qx "Known and not shown: $total" out
+grep -qx 'sendit | sand | it | mail | sends | 0.30' added
+cat earlier added | cmp - known
