@@ -1,5 +1,5 @@
 // Which collisions the report shows, once those that the user has judged are set aside.
-import ./collisions { Collision }
+import ./collisions { Collision, is_ranked }
 import ./judgments { Judgment, Phrases }
 
 pub data Findings {
@@ -35,12 +35,36 @@ pub spec fn without_hidden(found: [Collision], judged: [Judgment]) -> [Collision
 
 // `judged` is none if there's no known file.
 pub fn of(take found: List<Collision>, judged: [Judgment]?) -> Findings {
+  claim result.shown == without_hidden(old found, judged else [])
+  claim if is_ranked(old found) { is_ranked(result.shown) }
+  claim every at, collision in result.shown {
+    result.worse.has(at) == is_matched(collision, judged else [])
+  }
+
+  claim if judged is some(all) {
+    result.hidden_count is some(count) and count == (old found).count(one => is_hidden(one, all))
+  } else {
+    result.hidden_count is none and result.shown == old found
+  }
+
+  // Nothing is left out that the user hasn't agreed to live with.
+  claim every collision in old found {
+    result.shown.has(collision) or any judgment in judged else [] {
+      matches(judgment, collision) and not judgment.is_exceeded_by(collision)
+    }
+  }
+
   all = judged else return Findings { shown: found }
   by_phrases = all.group_by(judgment => judgment.phrases)
   found_count = found.size
   var shown = List<Collision>(), worse = Set<Size>()
-  for collision in take found {
-    match verdict(collision, by_phrases) {
+  for at, collision in take found {
+    invariant shown == without_hidden((old found)[..at], all)
+    invariant every place: Size {
+      worse.has(place) == (place < shown.size and is_matched(shown[place], all))
+    }
+
+    match verdict(collision, by_phrases, proof_only(all)) {
       :hidden => continue
       :worse => worse.add(shown.size)
       :unjudged => {}
@@ -52,9 +76,27 @@ pub fn of(take found: List<Collision>, judged: [Judgment]?) -> Findings {
   Findings { hidden_count: found_count - shown.size, shown, worse }
 }
 
+spec fn is_index(by_phrases: Map<Phrases, List<Judgment>>, judged: [Judgment]) -> Bool {
+  (every judgment in judged {
+    by_phrases.get(judgment.phrases) is some(group) and group.has(judgment)
+  })
+    and every phrases, group in by_phrases {
+      group.size > 0
+        and every judgment in group { judged.has(judgment) and judgment.phrases == phrases }
+    }
+}
+
 type Verdict = unjudged | worse | hidden
 
-fn verdict(collision: Collision, by_phrases: Map<Phrases, List<Judgment>>) -> Verdict {
+fn verdict(
+  collision: Collision,
+  by_phrases: Map<Phrases, List<Judgment>>,
+  judged: ProofOnly<[Judgment]>,
+) -> Verdict {
+  proved require is_index(by_phrases, judged)
+  claim (result is :hidden) == is_hidden(collision, judged)
+  claim (result is not :unjudged) == is_matched(collision, judged)
+
   phrases = collision.phrases()
   orders: List<Phrases> = if phrases is [a, b] { [[a, b], [b, a]] } else { [phrases] }
   var so_far = Verdict.unjudged

@@ -1,17 +1,30 @@
 // A judgment says that the user can live with a collision. It's a line of the known file, such as
 // "send | end | chat, mail | sends | 0.60".
-import ./collisions { Collision, damage_of }
+import ./collisions { Collision, could_edit, damage_of, is_dangerous }
 import ./commands { Effect, Phrase }
 import ./costs { Distance, Hundredths }
-import ./scopes { Scope }
+import ./scopes { Scope, is_active }
 
 // A command's phrase, and then the one or two that it sounds like.
 pub type Phrases = List<Phrase> where 2 <= it.size <= 3
 
 pub data Judgment { phrases: Phrases, scope: Scope, effect: Effect, distance: Distance }
 
+// The collision is closer, more damaging or in more applications than the user agreed to.
+pub spec fn Judgment.is_exceeded_by(self, collision: Collision) -> Bool {
+  collision.distance < @distance
+    or (is_dangerous(collision) and @effect is :edits | :harmless)
+    or (could_edit(collision) and @effect is :harmless)
+    or (collision.scope is :everywhere and @scope is not :everywhere)
+    or any application: Text {
+      is_active(collision.scope, application) and not is_active(@scope, application)
+    }
+}
+
 // Whether a collision that has this judgment's phrases is no worse than it was judged to be.
 pub fn Judgment.covers(self, collision: Collision) -> Bool {
+  claim result == not @is_exceeded_by(collision)
+
   scopes.includes(@scope, collision.scope)
     and Int(collision.damage()) >= Int(damage_of(@effect))
     and collision.distance >= @distance

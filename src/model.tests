@@ -153,13 +153,7 @@ fn finding(entries: [Entry], positions: List<Int>, prices: Prices) -> Finding? {
 }
 
 pub fn rank_of(effects: [Effect]) -> Int {
-  if effects.has(:deletes) or effects.has(:sends) {
-    0
-  } else if effects.has(:edits) {
-    1
-  } else {
-    2
-  }
+  if effects.has(:deletes) or effects.has(:sends) { 0 } else if effects.has(:edits) { 1 } else { 2 }
 }
 
 // Every group of commands that are active together, however far apart they are.

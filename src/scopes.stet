@@ -24,6 +24,14 @@ pub fn shared(a: Scope, b: Scope) -> Scope? {
 
 // Whether `outer` takes in all of `inner`. No list does that for everywhere, however long it is.
 pub fn includes(outer: Scope, inner: Scope) -> Bool {
+  claim if inner is :everywhere {
+    result == (outer is :everywhere)
+  } else {
+    result == every application: Text {
+      if is_active(inner, application) { is_active(outer, application) }
+    }
+  }
+
   :only(allowed) = outer else return true
   inner is :only(applications) and applications.all(application => allowed.has(application))
 }
