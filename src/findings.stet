@@ -8,25 +8,13 @@ pub data Findings {
   hidden_count: Size? = none,  // none if there's no known file
 }
 
-// Two phrases match in either order, and three only in the report's.
-pub spec fn matches(judgment: Judgment, collision: Collision) -> Bool {
-  ours = collision.command.command.phrase
-  match (judgment.phrases, collision.sounds_like) {
-    ([a, b], [other]) =>
-      (a == ours and b == other.command.phrase) or (b == ours and a == other.command.phrase)
-    ([a, b, c], [first, second]) =>
-      a == ours and b == first.command.phrase and c == second.command.phrase
-    else => false
-  }
-}
-
 pub spec fn is_matched(collision: Collision, judged: [Judgment]) -> Bool {
-  any judgment in judged { matches(judgment, collision) }
+  any judgment in judged { judgment.matches(collision) }
 }
 
 // One judgment has to do it by itself.
 pub spec fn is_hidden(collision: Collision, judged: [Judgment]) -> Bool {
-  any judgment in judged { matches(judgment, collision) and judgment.covers(collision) }
+  any judgment in judged { judgment.matches(collision) and judgment.covers(collision) }
 }
 
 pub spec fn without_hidden(found: [Collision], judged: [Judgment]) -> [Collision] {
@@ -50,7 +38,7 @@ pub fn of(take found: List<Collision>, judged: [Judgment]?) -> Findings {
   // Nothing is left out that the user hasn't agreed to live with.
   claim every collision in old found {
     result.shown.has(collision) or any judgment in judged else [] {
-      matches(judgment, collision) and not judgment.is_exceeded_by(collision)
+      judgment.matches(collision) and not judgment.is_exceeded_by(collision)
     }
   }
 

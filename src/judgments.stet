@@ -10,6 +10,18 @@ pub type Phrases = List<Phrase> where 2 <= it.size <= 3
 
 pub data Judgment { phrases: Phrases, scope: Scope, effect: Effect, distance: Distance }
 
+// Two phrases match in either order, and three only in the report's.
+pub spec fn Judgment.matches(self, collision: Collision) -> Bool {
+  ours = collision.command.command.phrase
+  match (@phrases, collision.sounds_like) {
+    ([a, b], [other]) =>
+      (a == ours and b == other.command.phrase) or (b == ours and a == other.command.phrase)
+    ([a, b, c], [first, second]) =>
+      a == ours and b == first.command.phrase and c == second.command.phrase
+    else => false
+  }
+}
+
 // The collision is closer, more damaging or in more applications than the user agreed to.
 pub spec fn Judgment.is_exceeded_by(self, collision: Collision) -> Bool {
   collision.distance < @distance
@@ -32,6 +44,12 @@ pub fn Judgment.covers(self, collision: Collision) -> Bool {
 
 // The strictest judgment that hides this collision.
 pub fn Judgment.of(collision: Collision) -> Judgment {
+  claim result.matches(collision) and not result.is_exceeded_by(collision)
+
+  // It agrees to nothing more than the user saw.
+  claim result.scope == collision.scope and result.distance == collision.distance
+  claim damage_of(result.effect) == collision.damage()
+
   var effect = collision.command.command.effect
   for other in collision.sounds_like {
     if Int(other.command.effect) < Int(effect) { effect = other.command.effect }

@@ -11,6 +11,12 @@ pub data Known { judgments: List<Judgment> = [], stale: List<Stale> = [] }
 pub data BadLine { line_number: Int, message: LogLine }
 
 pub fn parse(contents: [u8], listing: Listing) -> Known {
+  // A refused line, such as one with an undeclared application, is never passed over.
+  claim if succeeds { parse_line never failed }
+  claim if succeeds {
+    every judgment in result.judgments { listing.first_undeclared(judgment.scope) is none }
+  }
+
   in_use = Set.of(listing.commands.map(command => command.phrase))
   var known = Known {}
   for at, line in contents.lines() {
@@ -31,9 +37,23 @@ pub data Extended { contents: List<u8>, judgments: List<Judgment>, added: List<J
 
 // Appends a line for each of `chosen` that the file doesn't have yet.
 pub fn extend(contents: [u8], chosen: [Judgment], listing: Listing) -> Extended {
+  claim if succeeds { result.contents.starts_with(contents) }
+
+  // The next run reads the earlier judgments, the chosen ones, and no others.
+  claim if succeeds {
+    result.judgments == parse(result.contents, listing).judgments
+      and result.judgments == parse(contents, listing).judgments + result.added
+      and (every judgment in chosen { result.judgments.has(judgment) })
+      and every judgment in result.added { chosen.has(judgment) }
+  }
+
   earlier = parse(contents, listing).judgments
   var present = Set.of(earlier), added = List<Judgment>()
-  for judgment in chosen {
+  for at, judgment in chosen {
+    invariant every one: Judgment { present.has(one) == (earlier.has(one) or added.has(one)) }
+    invariant every one in chosen[..at] { present.has(one) }
+    invariant every one in added { chosen.has(one) }
+
     if present.add(judgment) { added.push(judgment) }
   }
 

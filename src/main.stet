@@ -165,10 +165,21 @@ fn read_inputs(options: Options) -> Inputs {
       and Accepted.add_line never failed
       and Lexicon.add_line never failed
       and Costs.add_line never failed
+      and known.parse never failed
   }
 
   claim if succeeds {
     any read_commands(_) returned listed { result.listing.commands == listed.commands }
+  }
+
+  // Nothing is hidden without -k, and nothing is remembered without -r.
+  claim if succeeds {
+    (result.judged is none) == (options.known is none)
+      and (result.request is none) == (options.remember is none)
+  }
+
+  claim if succeeds and result.judged is some(judged) {
+    judged.is_empty() or any known.parse(_, _) returned parsed { judged == parsed.judgments }
   }
 
   request = read_request(options)
@@ -188,9 +199,24 @@ fn read_inputs(options: Options) -> Inputs {
 
 // Adds the collisions that `request` chooses to the known file, and returns all that it then holds.
 fn remember(request: Request, found: [Collision], inputs: Inputs) -> List<Judgment> {
+  // The list's numbers are those of the report without -r, and all that it chooses is then hidden.
+  claim if succeeds {
+    every at, collision in findings.without_hidden(found, inputs.judged else []) {
+      if selection.is_chosen(at + 1, collision, request.items) {
+        findings.is_hidden(collision, result)
+      }
+    }
+  }
+
   shown = findings.of(found, inputs.judged).shown
   positions = selection.choose(request.items, shown) catch e { fail bad_list(e) }
-  saved = save_judgments(request, positions.map(at => Judgment.of(shown[at])), inputs.listing)
+  chosen = positions.map(at => Judgment.of(shown[at]))
+  saved = save_judgments(request, chosen, inputs.listing)
+  prove every i, at in positions {
+    saved.judgments.has(chosen[i]) and chosen[i].matches(shown[at]) and chosen[i].covers(shown[at])
+  }
+
+  prove every at in positions { findings.is_hidden(shown[at], saved.judgments) }
   for judgment in saved.added {
     io.print_error(printf.replace_control_chars(judgment.line()))
   }
@@ -201,8 +227,14 @@ fn remember(request: Request, found: [Collision], inputs: Inputs) -> List<Judgme
 // The file is read again, since another run or an editor may have added to it during the search.
 // It's replaced whole, since a torn line that ended in "0." would hide more than was judged.
 fn save_judgments(request: Request, chosen: [Judgment], listing: Listing) -> Extended {
+  claim if succeeds {
+    every judgment in chosen { result.judgments.has(judgment) }
+  }
+
   var saved: Extended? = none, earlier_size: Size? = none
   io.update(request.path, contents => {
+    claim if succeeds { result.starts_with(contents else []) }
+
     extended = known.extend(contents else [], chosen, listing)
     (saved, earlier_size) = (extended, contents?.size)
     extended.contents
@@ -248,12 +280,15 @@ fn check(inputs: Inputs, limit: Distance) -> Bool fails BadInput | Unsaved | io.
     words == sorted_out
       and identical(costs, inputs.costs)
       and identical(alphabet, inputs.alphabet)
-      and if inputs.request is none {
-        found.shown == findings.without_hidden(collisions, inputs.judged else [])
-      } else {
-        any remember(_, _, _) returned judged {
-          found.shown == findings.without_hidden(collisions, judged)
+      and if inputs.request is some(request) {
+        any remember(asked, among, given) returned judged {
+          identical(asked, request)
+            and among == collisions
+            and identical(given, inputs)
+            and found.shown == findings.without_hidden(collisions, judged)
         }
+      } else {
+        found.shown == findings.without_hidden(collisions, inputs.judged else [])
       }
   }
 
@@ -262,6 +297,8 @@ fn check(inputs: Inputs, limit: Distance) -> Bool fails BadInput | Unsaved | io.
       result == (found.shown.is_empty() and sorted_out.unchecked.is_empty())
     }
   }
+
+  claim if inputs.request is none { save_judgments never called }
 
   words = vocabulary.pronounce(inputs.listing.commands, inputs.lexicon)
   all = search.find_collisions(words.spoken, inputs.costs, limit)
@@ -275,6 +312,9 @@ fn check(inputs: Inputs, limit: Distance) -> Bool fails BadInput | Unsaved | io.
   report.print(found, words, inputs.costs, inputs.alphabet)
   found.shown.is_empty() and words.unchecked.is_empty()
 }
+
+// Only remembering changes a file.
+claim never uses files except [files.read, save_judgments]
 
 fn main() -> u8 {
   // What's checked is what was read, at the distance that was asked for.

@@ -1,5 +1,5 @@
 // The list that says which of a report's collisions to remember, such as "2,4-6,minor".
-import ./collisions { Collision }
+import ./collisions { Collision, is_dangerous }
 
 pub type Item =
   | numbers(first: Int, last: Int)
@@ -26,8 +26,21 @@ fn parse_item(text: Str) -> Item {
   :numbers(first, last)
 }
 
+pub spec fn is_chosen(number: Int, collision: Collision, items: [Item]) -> Bool {
+  (items.has(:minor) and not is_dangerous(collision))
+    or any item in items { item is :numbers(first, last) and first <= number <= last }
+}
+
 // Returns the positions of the chosen collisions, each once and in the report's order.
 pub fn choose(items: [Item], shown: [Collision]) -> List<Size> {
+  claim fails == any item in items {
+    item is :numbers(first, last) and (first < 1 or last > shown.size)
+  }
+
+  claim if succeeds {
+    result == range_list(0, shown.size).filter(at => is_chosen(at + 1, shown[at], items))
+  }
+
   for item in items {
     :numbers(first, last) = item else continue
     if first < 1 { fail Problem.no_such_number(first) }
