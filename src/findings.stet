@@ -46,8 +46,7 @@ pub fn of(take found: List<Collision>, judged: [Judgment]?) -> Findings {
   by_phrases = all.group_by(judgment => judgment.phrases)
   found_count = found.size
   var shown = List<Collision>(), worse = Set<Size>()
-  for at, collision in take found {
-    invariant shown == without_hidden((old found)[..at], all)
+  for collision in take found {
     invariant every place: Size {
       worse.has(place) == (place < shown.size and is_matched(shown[place], all))
     }

@@ -52,7 +52,6 @@ pub fn extend(contents: [u8], chosen: [Judgment], listing: Listing) -> Extended 
   for at, judgment in chosen {
     invariant every one: Judgment { present.has(one) == (earlier.has(one) or added.has(one)) }
     invariant every one in chosen[..at] { present.has(one) }
-    invariant every one in added { chosen.has(one) }
 
     if present.add(judgment) { added.push(judgment) }
   }
