@@ -40,9 +40,11 @@ None.
 - In a pronunciation list, a line that begins with `;;;` is a comment. In the other files, including the list of sounds, it isn't.
 - Lines end in LF or CR LF. Any other line break with text on both sides, such as CR alone, makes a bad line.
 - A line that isn't UTF-8 is a bad line, even if it's a comment. The one exception is the word DÉJÀ, which CMUdict 0.7b spells in Latin-1.
-- The known file has a line for each judged collision. One line has to cover a collision by itself to hide it, and a collision that's matched but not hidden is marked as worse.
-- The known file is bound by the commands file's declaration, and can't have one of its own.
+- The known file can't have a declaration of its own.
 - A known line with phrases that no command has gets one warning, which names the first of them. An unchecked command counts as having its phrase.
-- `-r` appends a line for each chosen collision, and then reports as a new run would. If it's refused or can't write, there's no report and the file is as it was.
 - `-r`'s list has no spaces, and `minor` is in lower case.
+- With `-r`, a known file that's also the costs, the sounds or a list of pronunciations is bad input. So is one that exists and can't be read. One whose folder is missing can't be written, and exits with 3.
+- If `-r` has nothing to add, it leaves the file alone, or creates an empty one.
+- `-r`'s numbers go by the known file as it was when the run began. Lines that are added to it during the search are kept, and count in the report.
+- Remembered lines stay if it's only the report that can't be written. If the disk fails so that a save can't be undone, the message says that the file may have the new lines.
 - A remembered application whose name begins with `#` has no space before it, since it would begin a comment.

@@ -35,7 +35,26 @@ Applications: browser (1), chat (1), editor (5), mail (1), terminal (1)
 
 The distance is the least total cost of the sounds that have to be swapped, dropped or added, over every way to pronounce the words. Collisions up to `-d` (`--max-distance`) are reported. That's 1 by default, which is one unrelated sound. Within a heading, the closest come first.
 
-It exits with 0 if all is clear, 1 if there's a collision or an unchecked word, 2 for bad input, and 3 if the report couldn't be written.
+It exits with 0 if all is clear, 1 if there's a collision or an unchecked word, 2 for bad input, and 3 if the report or the known file couldn't be written.
+
+## Hiding what you've judged
+`-k FILE` (`--known`) hides the collisions that you can live with, so that a new one stands out. The file has a line for each: its two or three phrases, its applications, its worst effect and its distance. It follows the commands file's rules, including its declaration.
+
+    send | end | chat, mail | sends | 0.60
+    align | a | line | * | edits | 0.00
+
+Two phrases match in either order, and three only in the report's. A collision is hidden if one matching line meets all of these by itself:
+- It names every application where the collision happens, or has `*`. Only `*` covers "everywhere".
+- The collision's heading is no worse than that of the line's effect.
+- The collision is no closer than the line's distance.
+
+One that's matched but not hidden is marked `worse than when it was judged`. The numbers, the last line and the exit code count only what's shown, and `Known and not shown: N` counts the rest. Unchecked words are never hidden. A line with a phrase that no command has gets a warning.
+
+`-r LIST` (`--remember`) appends the lines for you, and creates the file if it's missing. The list has numbers and ranges from the report that you'd get without `-r`, or `minor` for all that couldn't delete or send anything.
+
+    tmp/soundalike examples/commands.txt -p examples/pronunciations.txt -c examples/costs.txt -d 0.6 -k tmp/known.txt -r 1,minor
+
+It shows each added line on standard error, and then reports as a new run would. If the input is bad or the file can't be written, there's no report and the file is as it was.
 
 ## The files
 They're all UTF-8 text, in which case doesn't matter, and a `#` at the start of a word begins a comment.
@@ -69,11 +88,11 @@ Only CMUdict's 39 sounds are accepted, here and in the costs, with or without a 
     ɛ ə      # vowels
 
 ## What's proved
-These hold for any commands, pronunciations, costs, sounds and `-d`. They're about a run that finishes, and don't rule out a crash or running out of memory.
+These hold for any commands, pronunciations, costs, sounds, known file, `-d` and `-r`. They're about a run that finishes, and don't rule out a crash or running out of memory.
 
 **Slips in the files**
 - A line of pronunciations or costs is refused if it has a sound that isn't accepted. Which sounds are accepted (the 39, or those that `-s` lists) is only tested.
-- Once the applications are declared, a command that names any other is refused.
+- Once the applications are declared, a command or a known line that names any other is refused.
 - After a line is refused, the commands aren't checked. Nor are they if there are none.
 
 **The search**
@@ -89,17 +108,26 @@ These hold for any commands, pronunciations, costs, sounds and `-d`. They're abo
 - A command that's read is kept, and is active in just the applications that its line names, however many there are.
 - A mistake has the cost that was read for it, or else 1, and costs the same in both directions. The right sound costs nothing.
 
+**Hiding and remembering**
+- A collision that was found is left out only if one judgment has its very phrases, and it's no closer, no more damaging and in no other application than that judgment says. Every such collision is left out, and without `-k` none is. Reading the judgments from the file's lines is only tested.
+- `-r` chooses just the collisions that its list names, by their numbers in the report without `-r`, and a number that the report lacks is refused. Reading the list is only tested.
+- A remembered judgment has the phrases, applications, heading and distance of its collision, and hides it in the report that follows.
+- The contents that `-r` saves begin with all the bytes that it found in the file. That they read back as the earlier judgments and then the new ones is checked on every call, before they're saved. Saving them, and undoing a save that failed, are only tested.
+- Without `-r`, no file is changed.
+
 **The report**
 - Collisions that could delete or send something come first, then those that could edit something, and then the rest. Within each, the closest come first.
-- The report's outline has an entry for each collision that was found, in that order, and under the heading for its damage. Under the heading for unchecked words it has each unknown word, with just the commands that use it.
+- The report's outline has an entry for each collision that was found and isn't hidden, in that order, and under the heading for its damage. Under the heading for unchecked words it has each unknown word, with just the commands that use it.
 - Unless writing fails, the text of every entry is printed, in order. What that text says is only tested.
-- After the report, it exits with 0 if there's no collision and no unchecked command, and otherwise with 1. Once the command line is accepted, it never exits with 0 without a report.
+- After the report, it exits with 0 if there's no collision to show and no unchecked command, and otherwise with 1. Once the command line is accepted, it never exits with 0 without a report.
 
 ## What's only tested
-The generated tests compare the program with a slow model that tries every combination. They use any costs, including 0, and phrases of up to four words with up to four pronunciations each. One of them runs the whole program on smaller phrases, and checks every line of its report.
+The generated tests compare the program with a slow model that tries every combination. They use any costs, including 0, and phrases of up to four words with up to four pronunciations each. Some run the whole program on smaller phrases, with and without `-k` and `-r`, and check every line of its report and of the known file.
 - Reading the files: that every line is read and a good one isn't refused, how a line is split into fields and a comment, that it gives the phrase, effect or cost that it should, and which spellings count as one word, sound or application.
 - That `everywhere`, and a second or late declaration, are refused.
-- The text of each entry in the report: the headings' words, the phrases, the table of sounds and the totals.
+- The text of each entry in the report: the headings' words, the phrases, the table of sounds, the mark on a worse collision and the totals.
 - That no collision is found twice, that no heading or unknown word is repeated, and that ties go in the order of their lines.
-- The other exit codes, and the messages for bad input.
-- Speed. With a list of 135,000 words on four cores, 500 commands took 0.2 s and 5,000 took 8 s. The same 100 commands in each of 80 applications took 1 s. The time grows with the square of the number of commands, and faster if a large `-d` lets most pairs collide.
+- That `-r` adds its lines in the report's order and never twice, and writes deletes before sends.
+- That the known file has all of the new lines or none after a crash or a failing disk, and that two runs at once keep each other's lines.
+- The other exit codes, the warnings, and the messages for bad input.
+- Speed. With a list of 135,000 words on four cores, 500 commands took 0.2 s and 5,000 took 8 s. The same 100 commands in each of 80 applications took 1 s. 20,000 known lines add about 0.1 s. The time grows with the square of the number of commands, and faster if a large `-d` lets most pairs collide.
