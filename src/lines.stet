@@ -21,6 +21,16 @@ pub fn content(line: [u8]) -> Text {
   comments.strip(visible)
 }
 
+// Puts `text` in place of what a line says, and keeps its comment and the blanks on either side.
+pub fn replace_content(line: Str, text: Str) -> Text {
+  uncommented = comments.strip(line)
+  (indentation, rest) = unicode.split_prefix_where(uncommented, is_blank)
+  (_, gap) = unicode.split_suffix_where(rest, is_blank)
+  "{indentation}{text}{gap}{line[uncommented.size..]}"
+}
+
+fn is_blank(char: Char) -> Bool { char.is_space() or unicode.is_default_ignorable(char) }
+
 fn is_odd_break(char: Char) -> Bool {
   char is '\r' | '\u{b}' | '\u{c}' | '\u{85}' | '\u{2028}' | '\u{2029}'
 }
