@@ -42,6 +42,19 @@ pub fn Judgment.covers(self, collision: Collision) -> Bool {
     and collision.distance >= @distance
 }
 
+// Two judgments have the same key if they match the same collisions.
+pub fn Judgment.key(self) -> Phrases {
+  if @phrases is [a, b] and b < a { [b, a] } else { @phrases }
+}
+
+// Whether this hides every collision that `other` could, so that it can take its place.
+pub fn Judgment.includes(self, other: Judgment) -> Bool {
+  @key() == other.key()
+    and scopes.includes(@scope, other.scope)
+    and Int(damage_of(other.effect)) >= Int(damage_of(@effect))
+    and other.distance >= @distance
+}
+
 // The strictest judgment that hides this collision.
 pub fn Judgment.of(collision: Collision) -> Judgment {
   claim result.matches(collision) and not result.is_exceeded_by(collision)

@@ -50,6 +50,32 @@ test "a judgment is written in the form that it's read in" {
   expect parse_line(line)?.line() == line
 }
 
+fn judgment_of(line: Str) -> Judgment { parse_line(line) else panic("the line isn't blank") }
+
+test "a judgment includes those with its phrases that agree to no more than it does" {
+  judgment = judgment_of("send | end | chat, mail | sends | 0.60")
+  within = each(
+    "send | end | chat, mail | sends | 0.60",
+    "end | send | mail | sends | 0.61",
+    "send | end | chat, mail | deletes | 0.60",
+    "send | end | chat | harmless | 1",
+  )
+  expect judgment.includes(judgment_of(within))
+}
+
+test "but not one that has other phrases, or is wider, more damaging or closer" {
+  judgment = judgment_of("align | a | line | chat, mail | edits | 0.60")
+  beyond = each(
+    "align | line | a | chat, mail | edits | 0.60",
+    "align | a | chat, mail | edits | 0.60",
+    "align | a | line | editor, mail | edits | 0.60",
+    "align | a | line | * | edits | 0.60",
+    "align | a | line | chat, mail | sends | 0.60",
+    "align | a | line | chat, mail | edits | 0.59",
+  )
+  expect not judgment.includes(judgment_of(beyond))
+}
+
 // Pieces of names that mean something in a line, or that change when their case is folded.
 table Piece      | text: Str {
   letter         | "A"
