@@ -3,6 +3,7 @@
 //
 // Reads the input files, and prints the collisions among the commands.
 import cli
+import file_changes
 import io
 import printf
 import ./collisions { Collision }
@@ -231,12 +232,12 @@ fn save_judgments(request: Request, chosen: [Judgment], listing: Listing) -> Ext
     every judgment in chosen { result.judgments.has(judgment) }
   }
 
-  var saved: Extended? = none, earlier_size: Size? = none
+  var saved: Extended? = none, earlier: List<u8>? = none
   io.update(request.path, contents => {
     claim if succeeds { result.starts_with(contents else []) }
 
     extended = known.extend(contents else [], chosen, listing)
-    (saved, earlier_size) = (extended, contents?.size)
+    (saved, earlier) = (extended, contents.map(bytes => copy bytes))
     extended.contents
   }) catch e {
     match e {
@@ -244,7 +245,7 @@ fn save_judgments(request: Request, chosen: [Judgment], listing: Listing) -> Ext
       io.Error(cause) => {
         message: LogLine = "{request.file}: can't be written: {cause.reason}"
         if saved is some(extended) {
-          take_back(request.path, extended.contents, earlier_size) catch _ {
+          take_back(request.path, extended.contents, earlier) catch _ {
             fail Unsaved { message: "{message}, and it may have the new lines" }
           }
         }
@@ -257,15 +258,19 @@ fn save_judgments(request: Request, chosen: [Judgment], listing: Listing) -> Ext
   saved else panic("an update that succeeds has called its function")
 }
 
-// An update can fail after the new file has taken its place, if the folder can't be synced. Cutting
-// the new lines off can't lose the earlier ones, as saving those again on a failing disk could.
-fn take_back(path: Path, written: [u8], earlier_size: Size?) {
-  now = io.read(path) catch io.Error { reason: :missing, .. } { return }
-  if now != written or earlier_size == written.size { return }
-  if earlier_size is some(size) {
-    io.open_to_write(path, create: false, durable: false).resize(size)
-  } else {
-    io.remove(path, durable: false)
+// An update can fail after the new file has taken its place, if the folder can't be synced.
+fn take_back(path: Path, written: [u8], earlier: [u8]?) {
+  now = file_changes.snapshot(path)
+  if now.bytes != written or earlier == written { return }
+  match earlier {
+    none => io.remove(path, durable: false)
+
+    // Cutting new lines off can't lose the earlier ones, even on a disk that no longer syncs.
+    some(contents) if written.starts_with(contents) =>
+      io.open_to_write(path, create: false, durable: false).resize(contents.size)
+
+    // This has to sync, or a power cut could leave neither the old judgments nor the new.
+    some(contents) => now.replace_if_unchanged(path, contents)
   }
 }
 

@@ -4,6 +4,7 @@ import server/scenarios {
   CommandResult, check_all_or_nothing, check_concurrent, read_file, run_command, start_command,
   write_file,
 }
+import system { FakeDisk }
 import ./commands { Effect }
 import ./model { Entry, Finding, Phone, Place, Prices, Ways }
 
@@ -742,6 +743,16 @@ test "wherever the disk fails, exiting with 3 leaves the known file as it was" w
       expect outcome.exit_code == 1 and read_file("known") == after
     }
   })
+}
+
+test "a save is taken back whatever it changed, unless the file has changed since"
+    with Fs, Disk, FileInfo, FileControl = FakeDisk.new() {
+  earlier = each("", "send | end | mail | sends | 0.7  # mine")
+  io.save("known", send_line)
+  take_back("known", align_lines, earlier.bytes)
+  expect io.read_text("known") == send_line
+  take_back("known", send_line, earlier.bytes)
+  expect io.read_text("known") == earlier
 }
 
 test "whatever fails, the known file has all of the new lines or none" with scenarios {
