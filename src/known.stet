@@ -1,12 +1,16 @@
 // The known file, which has a line for each collision that the user has judged.
 import ./commands { Listing, Phrase }
-import ./judgments { Judgment }
+import ./judgments { Judgment, Phrases }
 import ./lines
 
 // A line with a phrase that no command has, which can't match any collision.
 pub data Stale { line_number: Int, phrase: Phrase }
 
-pub data Known { judgments: List<Judgment> = [], stale: List<Stale> = [] }
+pub data Known {
+  judgments: List<Judgment> = [],
+  line_numbers: List<Int> = [],  // one for each judgment
+  stale: List<Stale> = [],
+}
 
 pub data BadLine { line_number: Int, message: LogLine }
 
@@ -19,7 +23,7 @@ pub fn parse(contents: [u8], listing: Listing) -> Known {
 
   in_use = Set.of(listing.commands.map(command => command.phrase))
   var known = Known {}
-  for at, line in contents.lines() {
+  for at, line in lines_of(contents) {
     line_number = at + 1
     judgment = parse_line(line, line_number, listing) else continue
     if judgment.phrases.first_where(phrase => not in_use.has(phrase)) is some(phrase) {
@@ -27,45 +31,101 @@ pub fn parse(contents: [u8], listing: Listing) -> Known {
     }
 
     known.judgments.push(judgment)
+    known.line_numbers.push(line_number)
   }
 
   known
 }
 
+// A judgment that was written over the line with this number, or appended if there's none.
+pub data Change { judgment: Judgment, line_number: Int? }
+
+pub fn Change.message(self) -> Text {
+  number = @line_number else return @judgment.line()
+  "updated line {number}: {@judgment.line()}"
+}
+
 // A known file's new contents, all the judgments that they hold, and those of them that are new.
-pub data Extended { contents: List<u8>, judgments: List<Judgment>, added: List<Judgment> }
+pub data Revised { contents: List<u8>, judgments: List<Judgment>, changes: List<Change> }
 
-// Appends a line for each of `chosen` that the file doesn't have yet.
-pub fn extend(contents: [u8], chosen: [Judgment], listing: Listing) -> Extended {
-  claim if succeeds { result.contents.starts_with(contents) }
-
+// Rewrites or appends a line for each of `chosen` that the file doesn't have yet.
+pub fn revise(contents: [u8], chosen: [Judgment], listing: Listing) -> Revised {
   // The next run reads the earlier judgments, the chosen ones, and no others.
   claim if succeeds {
     result.judgments == parse(result.contents, listing).judgments
-      and result.judgments == parse(contents, listing).judgments + result.added
-      and (every judgment in chosen { result.judgments.has(judgment) })
-      and every judgment in result.added { chosen.has(judgment) }
+      and is_merge_of(result.judgments, parse(contents, listing).judgments, chosen)
   }
 
-  earlier = parse(contents, listing).judgments
-  var present = Set.of(earlier), added = List<Judgment>()
-  for at, judgment in chosen {
-    invariant every one: Judgment { present.has(one) == (earlier.has(one) or added.has(one)) }
-    invariant every one in chosen[..at] { present.has(one) }
+  earlier = parse(contents, listing)
+  (merged, changed) = merge(earlier.judgments, chosen)
+  changes =
+    changed.map(at => Change { judgment: merged[at], line_number: earlier.line_numbers.get(at) })
+  revised =
+    append(rewrite(lines_of(contents), changes).join("\n"), merged[earlier.judgments.size..])
 
-    if present.add(judgment) { added.push(judgment) }
+  // The next run will read these bytes, so a line that it would misread must never be saved.
+  reread = parse(revised, listing).judgments
+  if reread != merged { panic("a judgment reads back as it was written") }
+  Revised { contents: revised, judgments: reread, changes }
+}
+
+// An earlier judgment keeps its place, or gives it to one that includes it.
+spec fn is_merge_of(merged: [Judgment], earlier: [Judgment], chosen: [Judgment]) -> Bool {
+  merged.size >= earlier.size
+    and (every at, judgment in earlier { merged[at] == judgment or merged[at].includes(judgment) })
+    and (every judgment in chosen { merged.has(judgment) })
+    and every judgment in merged { earlier.has(judgment) or chosen.has(judgment) }
+}
+
+// Returns all the judgments, and the positions of the new ones in the order of `chosen`.
+fn merge(earlier: [Judgment], chosen: [Judgment]) -> (List<Judgment>, List<Size>) {
+  claim is_merge_of(result.0, earlier, chosen)
+
+  var last_with_key = Map<Phrases, Size>()
+  for at, judgment in earlier { last_with_key[judgment.key()] = at }
+
+  // A phrase that's listed twice makes several collisions that match one line. Remembering one of
+  // them mustn't undo another, whether that's judged in this run or was before.
+  to_keep = Set.of(chosen)
+  var merged = copy earlier, present = Set.of(earlier), changed = List<Size>()
+  for judgment in chosen {
+    if not present.add(judgment) { continue }
+    if last_with_key.get(judgment.key()) is some(at)
+        and not to_keep.has(merged[at])
+        and judgment.includes(merged[at]) {
+      changed.push(at)
+      merged[at] = judgment
+    } else {
+      changed.push(merged.size)
+      merged.push(judgment)
+    }
   }
+
+  (merged, changed)
+}
+
+fn rewrite(earlier: [[u8]], changes: [Change]) -> List<List<u8>> {
+  var rewritten = earlier.map(line => copy line)
+  for change in changes {
+    number = change.line_number else continue
+    line = earlier[number - 1].utf8() else panic("a line that has a judgment is UTF-8")
+    rewritten[number - 1] = lines.replace_content(line, change.judgment.line()).into_bytes()
+  }
+
+  rewritten
+}
+
+fn append(contents: [u8], added: [Judgment]) -> List<u8> {
+  claim result.starts_with(contents)
 
   is_mid_line = not contents.is_empty() and not contents.ends_with("\n")
   line_break = if is_mid_line and not added.is_empty() { "\n" } else { "" }
   new_lines = added.map(judgment => "{judgment.line()}\n").join("")
-  extended = concat([contents, line_break, new_lines])
-
-  // The next run will read these bytes, so a line that it would misread must never be saved.
-  reread = parse(extended, listing).judgments
-  if reread != earlier + added { panic("a judgment reads back as it was written") }
-  Extended { contents: extended, judgments: reread, added }
+  concat([contents, line_break, new_lines])
 }
+
+// A CR stays on its line, where it reads as a space, so that joining these gives the file back.
+fn lines_of(contents: [u8]) -> List<[u8]> { contents.split('\n').list() }
 
 fn parse_line(line: [u8], line_number: Int, listing: Listing) -> Judgment? {
   parsed = judgments.parse_line(line) catch e {

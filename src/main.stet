@@ -11,7 +11,7 @@ import ./commands { Listing }
 import ./costs { Costs, Distance }
 import ./findings
 import ./judgments { Judgment }
-import ./known { BadLine, Extended }
+import ./known { BadLine, Revised }
 import ./lexicon { Lexicon }
 import ./lines
 import ./report
@@ -29,7 +29,8 @@ data Options {
   sounds: cli.File?,  // the sounds to accept in place of CMUdict's 39, such as: s n d t
   max_distance: Distance = 1,  // the furthest apart to report, where one unrelated sound is 1
   known: cli.File?,  // judged collisions to hide, such as: send | end | mail | sends | 0.60
-  remember: Text?,  // collisions of the report to add to the known file, such as: 2,4-6,minor
+  // collisions of the report to add or update in the known file, such as: 2,4-6,minor
+  remember: Text?,
 }
 
 type Files = List<cli.File> where it.size > 0
@@ -198,7 +199,7 @@ fn read_inputs(options: Options) -> Inputs {
   Inputs { listing, lexicon: words, costs: prices, alphabet, judged, request }
 }
 
-// Adds the collisions that `request` chooses to the known file, and returns all that it then holds.
+// Puts the collisions that `request` chooses in the known file, and returns all that it then holds.
 fn remember(request: Request, found: [Collision], inputs: Inputs) -> List<Judgment> {
   // The list's numbers are those of the report without -r, and all that it chooses is then hidden.
   claim if succeeds {
@@ -218,8 +219,8 @@ fn remember(request: Request, found: [Collision], inputs: Inputs) -> List<Judgme
   }
 
   prove every at in positions { findings.is_hidden(shown[at], saved.judgments) }
-  for judgment in saved.added {
-    io.print_error(printf.replace_control_chars(judgment.line()))
+  for change in saved.changes {
+    io.print_error(printf.replace_control_chars(change.message()))
   }
 
   saved.judgments
@@ -227,25 +228,27 @@ fn remember(request: Request, found: [Collision], inputs: Inputs) -> List<Judgme
 
 // The file is read again, since another run or an editor may have added to it during the search.
 // It's replaced whole, since a torn line that ended in "0." would hide more than was judged.
-fn save_judgments(request: Request, chosen: [Judgment], listing: Listing) -> Extended {
+fn save_judgments(request: Request, chosen: [Judgment], listing: Listing) -> Revised {
   claim if succeeds {
     every judgment in chosen { result.judgments.has(judgment) }
   }
 
-  var saved: Extended? = none, earlier: List<u8>? = none
+  var saved: Revised? = none, earlier: List<u8>? = none
   io.update(request.path, contents => {
-    claim if succeeds { result.starts_with(contents else []) }
+    claim if succeeds {
+      result == known.revise(contents else [], chosen, listing).contents
+    }
 
-    extended = known.extend(contents else [], chosen, listing)
-    (saved, earlier) = (extended, contents.map(bytes => copy bytes))
-    extended.contents
+    revised = known.revise(contents else [], chosen, listing)
+    (saved, earlier) = (revised, contents.map(bytes => copy bytes))
+    revised.contents
   }) catch e {
     match e {
       BadLine(line) => fail bad_known_line(request.file, line)
       io.Error(cause) => {
         message: LogLine = "{request.file}: can't be written: {cause.reason}"
-        if saved is some(extended) {
-          take_back(request.path, extended.contents, earlier) catch _ {
+        if saved is some(revised) {
+          take_back(request.path, revised.contents, earlier) catch _ {
             fail Unsaved { message: "{message}, and it may have the new lines" }
           }
         }

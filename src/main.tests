@@ -636,9 +636,11 @@ test "what's remembered is added to a new file, shown, and hidden from then on" 
   })
 }
 
-test "a worse collision gets a new line, and its earlier one stays" with scenarios {
+test "a worse collision's line is rewritten, and shown in the report's order" with scenarios {
   earlier = "right | write | editor, mail | edits | 0.00"
-  stderr = "upup | up | up | mail | deletes | 0.00\nright | write | * | edits | 0.00\n"
+  added = "upup | up | up | mail | deletes | 0.00\n"
+  updated = "right | write | * | edits | 0.00\n"
+  stderr = "{added}updated line 1: {updated}"
   stdout = """
     Applications: mail (1)
     Known and not shown: 2
@@ -647,7 +649,7 @@ test "a worse collision gets a new line, and its earlier one stays" with scenari
     """
   with_judgments(declared_set, earlier, () => {
     expect run_command("{with_known} -r 1-2,2") == CommandResult { stdout, stderr }
-    expect read_file("known") == "{earlier}\n{stderr}"
+    expect read_file("known") == updated + added
   })
 }
 
@@ -916,14 +918,18 @@ fn World.lines_matching(self, finding: Finding) -> List<Judged> {
   })
 }
 
+// None stands for "*".
+fn names_all(named: List<model.Application>?, needed: List<model.Application>?) -> Bool {
+  match (named, needed) {
+    (none, _) => true
+    (some(_), none) => false
+    (some(listed), some(common)) => common.all(one => listed.has(one))
+  }
+}
+
 fn World.hides(self, finding: Finding) -> Bool {
   @lines_matching(finding).any(judged => {
-    is_named = match (judged.applications, @applications_of(finding)) {
-      (none, _) => true
-      (some(_), none) => false
-      (some(named), some(common)) => common.all(one => named.has(one))
-    }
-
+    is_named = names_all(judged.applications, @applications_of(finding))
     is_named and finding.0 >= model.rank_of([judged.effect]) and finding.1 >= judged.hundredths
   })
 }
@@ -1120,17 +1126,46 @@ fn draw_list(shown: [Finding], edit rng: Rng) -> (Text, List<Finding>) {
   (items.join(","), positions.map(at => shown[at]))
 }
 
-test "-r adds the model's lines, and reports as the next run does" (seed: u64) with scenarios {
+// Whether writing this over `earlier` would lose none of what that agreed to.
+fn Judged.keeps(self, earlier: Judged) -> Bool {
+  names_all(@applications, earlier.applications)
+    and model.rank_of([@effect]) <= model.rank_of([earlier.effect])
+    and @hundredths <= earlier.hundredths
+}
+
+// Returns the known file's lines after -r, and what it shows of them on standard error.
+fn World.remember(self, chosen: [Finding]) -> (List<Judged>, Text) {
+  earlier = @judged else []
+  var judged = copy earlier, written = List<Judged>(), shown = ""
+  for finding in chosen {
+    new = @judgment_of(finding)
+    if written.has(new) { continue }
+    written.push(new)
+    matching = @lines_matching(finding)
+    last = earlier.find_last_where(line => matching.has(line))
+    if last is some(at) and judged[at] == earlier[at] and new.keeps(earlier[at]) {
+      judged[at] = new
+      shown.add("updated line {at + 1}: ")
+    } else {
+      judged.push(new)
+    }
+
+    shown.add(new.line())
+  }
+
+  (judged, shown)
+}
+
+test "-r writes the model's lines, and reports as the next run does" (seed: u64) with scenarios {
   set_time_limit(120s)
   var rng = random.new(seed), before = draw_world(edit rng)
-  earlier = before.draw_judged(edit rng)
-  before.judged = earlier
+  before.judged = before.draw_judged(edit rng)
   (list, chosen) =
     draw_list(before.findings().filter(finding => not before.hides(finding)), edit rng)
-  var added = List<Judged>()
-  for finding in chosen { added.push_unique(before.judgment_of(finding)) }
-  after = World { ..before, judged: earlier + added }
+  (judged, shown) = before.remember(chosen)
+  after = World { ..before, judged }
   expect chosen.all(finding => after.hides(finding))
+  expect before.findings().all(finding => after.hides(finding) or not before.hides(finding))
 
   arguments = "{everything} -d {model.decimal(before.limit)} -k known"
   before.with_files(() => {
@@ -1138,7 +1173,7 @@ test "-r adds the model's lines, and reports as the next run does" (seed: u64) w
     expect read_file("known") == after.known_file()
     next = run_command(arguments)
     after.expect_report(next)
-    stderr = next.stderr + added.map(judged => judged.line()).join("")
+    stderr = next.stderr + shown
     expect remembering == CommandResult { ..next, stderr }
   })
 }
