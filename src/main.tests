@@ -653,6 +653,96 @@ test "a worse collision's line is rewritten, and shown in the report's order" wi
   })
 }
 
+const judged_in_may = "# judged in May\nEND | Send | mail | sends | 0.7  # mail asks first\n"
+const judged_again = "# judged in May\nsend | end | chat, mail | sends | 0.60  # mail asks first\n"
+
+test "a rewritten line keeps its comment, and is shown without it" with scenarios {
+  stdout = """
+    COULD EDIT SOMETHING
+
+    1. "align" sounds like "a" + "line" in editor, at distance 0.00
+       line 3, edits                     AH  L  AY  N
+       line 4, edits + line 5, harmless  AH  L  AY  N
+
+    2. "align" sounds like "line" in editor, at distance 0.40
+       line 3, edits     AH   L  AY  N
+       line 5, harmless  -    L  AY  N
+       cost              0.4
+
+    Applications: chat (1), editor (3), mail (1)
+    Known and not shown: 1
+    2 collisions among 5 checked commands, with 0 unchecked.
+
+    """
+  with_judgments(small_set, judged_in_may, () => {
+    expect run_command("{with_known} -r 1")
+      == CommandResult { exit_code: 1, stdout, stderr: "updated line 2: {send_line}" }
+    expect run_command(with_known) == CommandResult { exit_code: 1, stdout }
+    expect read_file("known") == judged_again
+  })
+}
+
+test "one run rewrites and appends, and leaves a worse collision that isn't chosen" with scenarios {
+  start = "send | end | chat, mail | sends | 0.70\n\n  "
+  added = "align | a | line | editor | edits | 0.00\n"
+  updated = "align | line | editor | edits | 0.40"
+  stdout = """
+    COULD DELETE OR SEND SOMETHING
+
+    1. "send" sounds like "end" in chat and mail, at distance 0.60
+       line 1, sends     S    EH  N  D
+       line 2, harmless  -    EH  N  D
+       cost              0.6
+       worse than when it was judged
+
+    Applications: chat (1), editor (3), mail (1)
+    Known and not shown: 2
+    1 collision among 5 checked commands, with 0 unchecked.
+
+    """
+  with_judgments(small_set, "{start}align | line | editor | harmless | 0.40 # rare", () => {
+    expect run_command("{with_known} -r minor")
+      == CommandResult { exit_code: 1, stdout, stderr: "{added}updated line 3: {updated}\n" }
+    expect run_command("{with_known} -r 1-2")
+      == refusal("--remember: the report has no collision 2")
+    expect run_command(with_known) == CommandResult { exit_code: 1, stdout }
+    expect read_file("known") == "{start}{updated} # rare\n{added}"
+  })
+}
+
+test "the last matching line is the one that's rewritten, and it keeps its CR LF" with scenarios {
+  first = "send | end | mail | sends | 0.90\r\n"
+  earlier = first
+    + "align | a | line | editor | edits | 0.3\t# a | b\r\n"
+    + "end | send | chat, mail | sends | 0.80 # again\r\n"
+  stderr = "updated line 3: {send_line}updated line 2: {align_lines}"
+  stdout = """
+    Applications: chat (1), editor (3), mail (1)
+    Known and not shown: 3
+    0 collisions among 5 checked commands, with 0 unchecked.
+
+    """
+  with_judgments(small_set, earlier, () => {
+    expect run_command("{with_known} -r 1-3") == CommandResult { stdout, stderr }
+    expect run_command(with_known) == CommandResult { stdout }
+    expect read_file("known")
+      == first
+        + "align | a | line | editor | edits | 0.00\t# a | b\r\n"
+        + "send | end | chat, mail | sends | 0.60 # again\r\n"
+        + "align | line | editor | edits | 0.40\n"
+  })
+}
+
+test "remembering a phrase in one application doesn't undo its judgment in another" with scenarios {
+  in_mail = "send | end | mail | sends | 0.60  # asks first\n"
+  (earlier, list) = each<(Text, Text)>((in_mail, "1"), (in_mail.replace("0.60", "0.7"), "1-2"))
+  with_judgments("send | chat | sends\nsend | mail | sends\nend | * | harmless", earlier, () => {
+    expect run_command("{with_known} -r {list}").exit_code == 0
+    expect run_command(with_known).exit_code == 0
+    expect read_file("known") == "{in_mail}send | end | chat | sends | 0.60\n"
+  })
+}
+
 test "a missing file is created even if there's nothing minor to remember" with scenarios {
   with_judgments("send | * | sends\nend | * | harmless", none, () => {
     outcome = run_command("{with_known} -r minor")
@@ -688,7 +778,7 @@ test "a name with a # or a control character is hidden once it's remembered" wit
 }
 
 test "after bad input, there's no report and the known file is as it was" with scenarios {
-  judged = each<Str?>(none, "# mine")
+  judged = each<Str?>(none, "# mine", judged_in_may)
   malformed = "expected numbers, ranges or minor, with commas between them, as in: 2,4-6,minor"
   with_judgments(small_set, judged, () => {
     refused = [
