@@ -811,7 +811,8 @@ test "judgments aren't added to another input that's still empty" with scenarios
 }
 
 test "a known file that can't be written exits with 3, and there's no report" with scenarios {
-  with_judgments(small_set, "# mine", () => {
+  judged = each<Str>("# mine", judged_in_may)
+  with_judgments(small_set, judged, () => {
     expect run_command("{everything} -k nowhere/known -r 1") == CommandResult {
       exit_code: 3,
       stderr: "soundalike: nowhere/known: can't be written: no such file or folder\n",
@@ -820,7 +821,7 @@ test "a known file that can't be written exits with 3, and there's no report" wi
     scenarios.set_disk_fault(:full)
     outcome = run_command("{with_known} -r 1")
     expect outcome.exit_code == 3 and outcome.stdout == ""
-    expect read_file("known") == "# mine"
+    expect read_file("known") == judged
   })
 }
 
@@ -837,6 +838,34 @@ test "wherever the disk fails, exiting with 3 leaves the known file as it was" w
   })
 }
 
+test "if the disk stops syncing, a rewrite is left only where the message says so" with scenarios {
+  (good_syncs, exit_code, after, is_warned) = each<(Int, Int, Str, Bool)>(
+    (0, 3, judged_in_may, false),
+    (1, 3, judged_again, true),
+    (2, 1, judged_again, false),
+  )
+  with_judgments(small_set, judged_in_may, () => {
+    scenarios.set_disk_fault(:error_after(good_syncs), optional: true)
+    outcome = run_command("{with_known} -r 1")
+    expect outcome.exit_code == exit_code and outcome.stdout.is_empty() == (exit_code == 3)
+    expect outcome.stderr.contains("it may have the new lines") == is_warned
+    expect read_file("known") == after
+  })
+}
+
+test "whichever one step of a save fails, exiting with 3 leaves no line rewritten" with scenarios {
+  with_judgments(small_set, judged_in_may, () => {
+    step = each(0..10)
+    scenarios.main_host().edit_disk(disk => { disk.failing_changes = [disk.changes_tried + step] })
+    outcome = run_command("{with_known} -r 1")
+    if outcome.exit_code == 3 {
+      expect outcome.stdout == "" and read_file("known") == judged_in_may
+    } else {
+      expect outcome.exit_code == 1 and read_file("known") == judged_again
+    }
+  })
+}
+
 test "a save is taken back whatever it changed, unless the file has changed since"
     with Fs, Disk, FileInfo, FileControl = FakeDisk.new() {
   earlier = each("", "send | end | mail | sends | 0.7  # mine")
@@ -847,18 +876,20 @@ test "a save is taken back whatever it changed, unless the file has changed sinc
   expect io.read_text("known") == earlier
 }
 
+const outdated_align = "align | a | line | editor | edits | 0.3  # mine"
+
 test "whatever fails, the known file has all of the new lines or none" with scenarios {
   set_time_limit(120s)
   with_judgments(
     "align | * | edits\na | * | edits\nline | * | harmless",
-    each(none, some("# mine"[..])),
+    each<Str?>(none, "# mine", outdated_align),
     () => { check_all_or_nothing("{with_known} -r minor") },
   )
 }
 
 test "two runs that remember at once keep each other's judgments, and repeat none" with scenarios {
   set_time_limit(120s)
-  with_judgments(small_set, each(none, some("# mine"[..])), () => {
+  with_judgments(small_set, each<Str?>(none, "# mine", outdated_align), () => {
     check_concurrent(
       "{with_known} -r minor",
       "{everything} -d {each("0", "0.6")} -k known -r minor",
