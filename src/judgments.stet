@@ -49,6 +49,12 @@ pub fn Judgment.key(self) -> Phrases {
 
 // Whether this hides every collision that `other` could, so that it can take its place.
 pub fn Judgment.includes(self, other: Judgment) -> Bool {
+  claim every collision: Collision {
+    if result and other.matches(collision) and other.covers(collision) {
+      @matches(collision) and @covers(collision)
+    }
+  }
+
   @key() == other.key()
     and scopes.includes(@scope, other.scope)
     and Int(damage_of(other.effect)) >= Int(damage_of(@effect))

@@ -1,5 +1,7 @@
 // The known file, which has a line for each collision that the user has judged.
+import ./collisions { Collision }
 import ./commands { Listing, Phrase }
+import ./findings { is_hidden }
 import ./judgments { Judgment, Phrases }
 import ./lines
 
@@ -56,6 +58,15 @@ pub fn revise(contents: [u8], chosen: [Judgment], listing: Listing) -> Revised {
       and is_merge_of(result.judgments, parse(contents, listing).judgments, chosen)
   }
 
+  // Nothing that the file hid comes back, even with other commands or costs.
+  claim if succeeds {
+    every collision: Collision {
+      if is_hidden(collision, parse(contents, listing).judgments) {
+        is_hidden(collision, result.judgments)
+      }
+    }
+  }
+
   earlier = parse(contents, listing)
   (merged, changed) = merge(earlier.judgments, chosen)
   changes =
@@ -88,7 +99,12 @@ fn merge(earlier: [Judgment], chosen: [Judgment]) -> (List<Judgment>, List<Size>
   // them mustn't undo another, whether that's judged in this run or was before.
   to_keep = Set.of(chosen)
   var merged = copy earlier, present = Set.of(earlier), changed = List<Size>()
-  for judgment in chosen {
+  for done, judgment in chosen {
+    invariant is_merge_of(merged, earlier, chosen[..done])
+    invariant every one in chosen {
+      if present.has(one) { merged.has(one) }
+    }
+
     if not present.add(judgment) { continue }
     if last_with_key.get(judgment.key()) is some(at)
         and not to_keep.has(merged[at])
