@@ -44,6 +44,8 @@ pub fn Judgment.covers(self, collision: Collision) -> Bool {
 
 // Two judgments have the same key if they match the same collisions.
 pub fn Judgment.key(self) -> Phrases {
+  claim result == @phrases or (@phrases is [a, b] and result == [b, a])
+
   if @phrases is [a, b] and b < a { [b, a] } else { @phrases }
 }
 

@@ -1,6 +1,7 @@
 // The known file, which has a line for each collision that the user has judged.
 import ./collisions { Collision }
 import ./commands { Listing, Phrase }
+import ./comments
 import ./findings { is_hidden }
 import ./judgments { Judgment, Phrases }
 import ./lines
@@ -14,6 +15,16 @@ pub data Known {
   stale: List<Stale> = [],
 }
 
+spec fn Known.is_numbered_by(self, file: [[u8]]) -> Bool {
+  @line_numbers.size == @judgments.size and every at, number in @line_numbers {
+    1 <= number <= file.size and reads_as(file[number - 1], @judgments[at])
+  }
+}
+
+spec fn reads_as(line: [u8], judgment: Judgment) -> Bool {
+  (judgments.parse_line(line) catch _ { none }) == judgment
+}
+
 pub data BadLine { line_number: Int, message: LogLine }
 
 pub fn parse(contents: [u8], listing: Listing) -> Known {
@@ -23,9 +34,13 @@ pub fn parse(contents: [u8], listing: Listing) -> Known {
     every judgment in result.judgments { listing.first_undeclared(judgment.scope) is none }
   }
 
+  claim if succeeds { result.is_numbered_by(lines_of(contents)) }
+
   in_use = Set.of(listing.commands.map(command => command.phrase))
   var known = Known {}
   for at, line in lines_of(contents) {
+    invariant known.is_numbered_by(lines_of(contents))
+
     line_number = at + 1
     judgment = parse_line(line, line_number, listing) else continue
     if judgment.phrases.first_where(phrase => not in_use.has(phrase)) is some(phrase) {
@@ -67,10 +82,29 @@ pub fn revise(contents: [u8], chosen: [Judgment], listing: Listing) -> Revised {
     }
   }
 
+  // Every line stays in its place, and only one about a chosen judgment's phrases can change.
+  claim if succeeds {
+    any rewrite(_, _) returned rewritten {
+      result.contents.starts_with(rewritten.join("\n"))
+        and rewritten.size == lines_of(contents).size
+        and every at, line in lines_of(contents) {
+          rewritten[at] == line or any judgment in chosen {
+            is_about(line, judgment) and rewritten[at] == rewrite_line(line, judgment)
+          }
+        }
+    }
+  }
+
   earlier = parse(contents, listing)
   (merged, changed) = merge(earlier.judgments, chosen)
   changes =
     changed.map(at => Change { judgment: merged[at], line_number: earlier.line_numbers.get(at) })
+  prove every change in changes {
+    if change.line_number is some(number) {
+      chosen.has(change.judgment) and is_about(lines_of(contents)[number - 1], change.judgment)
+    }
+  }
+
   revised =
     append(rewrite(lines_of(contents), changes).join("\n"), merged[earlier.judgments.size..])
 
@@ -78,6 +112,10 @@ pub fn revise(contents: [u8], chosen: [Judgment], listing: Listing) -> Revised {
   reread = parse(revised, listing).judgments
   if reread != merged { panic("a judgment reads back as it was written") }
   Revised { contents: revised, judgments: reread, changes }
+}
+
+spec fn is_about(line: [u8], judgment: Judgment) -> Bool {
+  any other: Judgment { reads_as(line, other) and other.key() == judgment.key() }
 }
 
 // An earlier judgment keeps its place, or gives it to one that includes it.
@@ -91,6 +129,7 @@ spec fn is_merge_of(merged: [Judgment], earlier: [Judgment], chosen: [Judgment])
 // Returns all the judgments, and the positions of the new ones in the order of `chosen`.
 fn merge(earlier: [Judgment], chosen: [Judgment]) -> (List<Judgment>, List<Size>) {
   claim is_merge_of(result.0, earlier, chosen)
+  claim every at in result.1 { at < result.0.size and chosen.has(result.0[at]) }
 
   var last_with_key = Map<Phrases, Size>()
   for at, judgment in earlier { last_with_key[judgment.key()] = at }
@@ -121,14 +160,27 @@ fn merge(earlier: [Judgment], chosen: [Judgment]) -> (List<Judgment>, List<Size>
 }
 
 fn rewrite(earlier: [[u8]], changes: [Change]) -> List<List<u8>> {
+  claim result.size == earlier.size
+  claim every at, line in earlier {
+    result[at] == line or any change in changes {
+      change.line_number == at + 1 and result[at] == rewrite_line(line, change.judgment)
+    }
+  }
+
   var rewritten = earlier.map(line => copy line)
   for change in changes {
     number = change.line_number else continue
-    line = earlier[number - 1].utf8() else panic("a line that has a judgment is UTF-8")
-    rewritten[number - 1] = lines.replace_content(line, change.judgment.line()).into_bytes()
+    rewritten[number - 1] = rewrite_line(earlier[number - 1], change.judgment)
   }
 
   rewritten
+}
+
+fn rewrite_line(line: [u8], judgment: Judgment) -> List<u8> {
+  claim line.utf8() is some(text) and result.ends_with(line[comments.strip(text).size..])
+
+  text = line.utf8() else panic("a line that has a judgment is UTF-8")
+  lines.replace_content(text, judgment.line()).into_bytes()
 }
 
 fn append(contents: [u8], added: [Judgment]) -> List<u8> {
@@ -144,6 +196,8 @@ fn append(contents: [u8], added: [Judgment]) -> List<u8> {
 fn lines_of(contents: [u8]) -> List<[u8]> { contents.split('\n').list() }
 
 fn parse_line(line: [u8], line_number: Int, listing: Listing) -> Judgment? {
+  claim if succeeds and result is some(judgment) { reads_as(line, judgment) }
+
   parsed = judgments.parse_line(line) catch e {
     message = match e {
       commands.Problem(problem) => problem.message()
