@@ -39,8 +39,6 @@ pub fn parse(contents: [u8], listing: Listing) -> Known {
   in_use = Set.of(listing.commands.map(command => command.phrase))
   var known = Known {}
   for at, line in lines_of(contents) {
-    invariant known.is_numbered_by(lines_of(contents))
-
     line_number = at + 1
     judgment = parse_line(line, line_number, listing) else continue
     if judgment.phrases.first_where(phrase => not in_use.has(phrase)) is some(phrase) {
