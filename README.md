@@ -50,11 +50,13 @@ Two phrases match in either order, and three only in the report's. A collision i
 
 One that's matched but not hidden is marked `worse than when it was judged`. The numbers, the last line and the exit code count only what's shown, and `Known and not shown: N` counts the rest. Unchecked words are never hidden. A line with a phrase that no command has gets a warning.
 
-`-r LIST` (`--remember`) appends the lines for you, and creates the file if it's missing. The list has numbers and ranges from the report that you'd get without `-r`, or `minor` for all that couldn't delete or send anything.
+`-r LIST` (`--remember`) writes the lines for you, and creates the file if it's missing. The list has numbers and ranges from the report that you'd get without `-r`, or `minor` for all that couldn't delete or send anything.
 
     tmp/soundalike examples/commands.txt -p examples/pronunciations.txt -c examples/costs.txt -d 0.6 -k tmp/known.txt -r 1,minor
 
-It shows each added line on standard error, and then reports as a new run would. If the input is bad or the file can't be written, there's no report and the file is as it was.
+For a collision that's marked as worse, it rewrites the last matching line where it stands, and keeps its indentation, comment and line ending. Any other is appended. No judgment is ever lost, so it also appends if that line has an application, a worse heading or a closer distance that the new one lacks, or if another chosen collision has just taken it.
+
+It shows each line on standard error, with `updated line N: ` before a rewritten one, and then reports as a new run would. If the input is bad or the file can't be written, there's no report and the file is as it was. The exception is a disk that fails late in the save and can't undo it either. The message then says that the file may have the new lines.
 
 ## The files
 They're all UTF-8 text, in which case doesn't matter, and a `#` at the start of a word begins a comment.
@@ -112,7 +114,8 @@ These hold for any commands, pronunciations, costs, sounds, known file, `-d` and
 - A collision that was found is left out only if one judgment has its very phrases, and it's no closer, no more damaging and in no other application than that judgment says. Every such collision is left out, and without `-k` none is. Reading the judgments from the file's lines is only tested.
 - `-r` chooses just the collisions that its list names, by their numbers in the report without `-r`, and a number that the report lacks is refused. Reading the list is only tested.
 - A remembered judgment has the phrases, applications, heading and distance of its collision, and hides it in the report that follows.
-- The contents that `-r` saves begin with all the bytes that it found in the file. That they read back as the earlier judgments and then the new ones is checked on every call, before they're saved. Saving them, and undoing a save that failed, are only tested.
+- Whatever the known file hid before `-r`, it still hides, even with other commands or costs. It gains only the chosen judgments. Both rest on the new contents reading back as they were meant, which is checked on every call, before they're saved.
+- The contents that `-r` saves begin with the lines that it found, in their order. Only a line with a chosen collision's phrases can differ, and it still ends with its comment, byte for byte. Finding where a comment begins, saving the contents, and undoing a save that failed are only tested.
 - Without `-r`, no file is changed.
 
 **The report**
@@ -127,7 +130,8 @@ The generated tests compare the program with a slow model that tries every combi
 - That `everywhere`, and a second or late declaration, are refused.
 - The text of each entry in the report: the headings' words, the phrases, the table of sounds, the mark on a worse collision and the totals.
 - That no collision is found twice, that no heading or unknown word is repeated, and that ties go in the order of their lines.
-- That `-r` adds its lines in the report's order and never twice, and writes deletes before sends.
+- That `-r` adds and shows its lines in the report's order and never twice, and writes deletes before sends.
+- When `-r` rewrites a line instead of appending one, that it's the last that matches, and that the spaces around its text and its line ending stay.
 - That the known file has all of the new lines or none after a crash or a failing disk, and that two runs at once keep each other's lines.
 - The other exit codes, the warnings, and the messages for bad input.
-- Speed. With a list of 135,000 words on four cores, 500 commands took 0.2 s and 5,000 took 8 s. The same 100 commands in each of 80 applications took 1 s. 20,000 known lines add about 0.1 s. The time grows with the square of the number of commands, and faster if a large `-d` lets most pairs collide.
+- Speed. With a list of 135,000 words on four cores, 500 commands took 0.2 s and 5,000 took 8 s. The same 100 commands in each of 80 applications took 1 s. 20,000 known lines add about 0.1 s, and updating them all takes about 0.1 s longer than appending them. The time grows with the square of the number of commands, and faster if a large `-d` lets most pairs collide.
