@@ -94,7 +94,7 @@ These hold for any commands, pronunciations, costs, sounds, known file, `-d` and
 
 **Slips in the files**
 - A line of pronunciations or costs is refused if it has a sound that isn't accepted. Which sounds are accepted (the 39, or those that `-s` lists) is only tested.
-- Once the applications are declared, a command or a known line that names any other is refused.
+- Once the applications are declared, a command that names any other is refused. So is a known line, though that it's checked against the commands file's declaration is only tested.
 - After a line is refused, the commands aren't checked. Nor are they if there are none.
 
 **The search**
@@ -108,19 +108,21 @@ These hold for any commands, pronunciations, costs, sounds, known file, `-d` and
 - A command is set aside as unchecked exactly when one of its words has no pronunciation. Every other command is compared in just the pronunciations that are listed for its words.
 - Reading a line of pronunciations gives its word that pronunciation, however many it has already, and never takes an earlier one away. That every line of every list is read is only tested.
 - A command that's read is kept, and is active in just the applications that its line names, however many there are.
-- A mistake has the cost that was read for it, or else 1, and costs the same in both directions. The right sound costs nothing.
+- A mistake has its listed cost, or else 1, and costs the same in both directions. The right sound costs nothing. That each cost in the file is read and kept is only tested.
 
 **Hiding and remembering**
 - A collision that was found is left out only if one judgment has its very phrases, and it's no closer, no more damaging and in no other application than that judgment says. Every such collision is left out, and without `-k` none is. Reading the judgments from the file's lines is only tested.
-- `-r` chooses just the collisions that its list names, by their numbers in the report without `-r`, and a number that the report lacks is refused. Reading the list is only tested.
-- A remembered judgment has the phrases, applications, heading and distance of its collision, and hides it in the report that follows.
-- Whatever the known file hid before `-r`, it still hides, even with other commands or costs. It gains only the chosen judgments. Both rest on the new contents reading back as they were meant, which is checked on every call, before they're saved.
-- The contents that `-r` saves begin with the lines that it found, in their order. Only a line with a chosen collision's phrases can differ, and it still ends with its comment, byte for byte. Finding where a comment begins, saving the contents, and undoing a save that failed are only tested.
+- Every collision that `-r`'s list names is hidden in the report that follows. The numbers are those of the report without `-r`, and one that it lacks is refused. Reading the list is only tested.
+- The judgment that's made for a collision has just its phrases, applications, heading and distance. That `-r` saves no other judgment, such as a looser one or one that you didn't choose, is only tested.
+- Whatever the known file hid before `-r`, it still hides, even with other commands or costs.
+- `-r` never moves a line. It only rewrites one that has the phrases of a judgment that it's saving, and keeps that line's comment, byte for byte. Finding where a comment begins is only tested, and so is that appending adds only a line break to the old last line.
 - Without `-r`, no file is changed.
+
+These are proved of the new contents that `-r` works out. That they read back as meant is checked on every call, before they're saved. Saving them and undoing a failed save are only tested, and REVIEWS.md lists bugs in the undoing.
 
 **The report**
 - Collisions that could delete or send something come first, then those that could edit something, and then the rest. Within each, the closest come first.
-- The report's outline has an entry for each collision that was found and isn't hidden, in that order, and under the heading for its damage. Under the heading for unchecked words it has each unknown word, with just the commands that use it.
+- The report has an entry for each collision that was found and isn't hidden, in that order, and under the heading for its damage. Under the heading for unchecked words it has each unknown word, with just the commands that use it.
 - Unless writing fails, the text of every entry is printed, in order. What that text says is only tested.
 - After the report, it exits with 0 if there's no collision to show and no unchecked command, and otherwise with 1. Once the command line is accepted, it never exits with 0 without a report.
 
