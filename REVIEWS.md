@@ -61,3 +61,32 @@ In a scratch copy, these four slips together passed `stet prove`, so README.md n
 - `append` adds text to the comment on a last line that has no line ending.
 - `Costs.add_line` accepts some lines, and doesn't keep their costs.
 - `read_known` checks the known file against no declaration.
+
+## 2027-01-08, at a7b6686
+A second review of the same code, looking where the first didn't. **It found no new bug.** The three above are still open.
+
+### For the owner to decide
+Each of these was seen, and could hurt a user.
+- **Some slips in the files are still all clear,** with exit code 0, since what's left is a valid file:
+  - A pronunciation is written for a phrase whose second word is also a sound's name, as 16 letters are. `control z K AH N T R OW L Z IY` gives "control" a first sound of Z. If "z" is listed too, "control z" counts as checked, and its collision with "controls" vanishes.
+  - A list of pronunciations is cut short. With a last line of `send S EH N`, "send" no longer collides with "end".
+  - A phrase begins with `#`. `#delete | * | deletes` is a comment, so it's neither checked nor listed as unchecked.
+- **An empty file of costs gets no warning,** though a failed `-c <(…)` would give one. With it, README.md's example loses "send" and "end".
+- **`-r` can hide a collision that wasn't meant.**
+  - Running the same `-r 1` again, as from the shell's history, remembers the next collision.
+  - Take `send | chat, mail | sends`, `end | * | harmless` and `end | mail | deletes`. Remembering only the collision of "send" with the harmless "end" also hides the one with the "end" that deletes. Only the counts show it.
+- **An editor's line is lost if it's added in the instant before `-r` replaces the file,** even on a working disk. That took pausing the program at `renameat`, and a line added during the sync just before was kept. `stet doc io.update` names this limit, and an editor takes no lock, so it isn't counted as a bug. But NOTES.md's rule 9 makes no exception for it.
+- **`-s` merges some notations' sounds without a warning.** In X-SAMPA, `s` and `S` are different sounds, but even with both listed, "sip" and "ship" are at distance 0.00, and a cost between them is refused. The tones `a1` and `a2` merge too, while `a3` doesn't. IPA is printed with its ASCII letters in capitals, so `i` appears as `I`, right above `ɪ`.
+- **Some lists of commands are much slower than README.md's 8 s for 5,000.** 1,000 that begin alike, from "go to line zero" to "go to line nine nine nine", took 2 s, and 5,000 took 55 s with no collision. 5,000 that share four words took 97 s. 2,000 with eight unrelated pronunciations for every word were stopped after 100 s. The owner has 124.
+
+One thing is only untidy: the last line writes `2,000 checked commands`, but `50000 unchecked`.
+
+### What was tried
+- 6,734 runs of `-r` with a system call failing, once or from then on, or with SIGKILL, SIGINT or SIGTERM at that call. They covered every call on files, for a new file, an append and a rewrite, and the last two through a link. The file was always wholly old or wholly new, and a failed read never gave a short report. Where the file was still old, the next run saved it and left no stray file.
+- 31,270 printed tables in IPA, wide and combining characters, with `-s` and two overlapping lists. An independent check found that their columns line up, their sounds are listed pronunciations and their costs add up.
+- 6,000 runs with damage to one of the five files, such as stray bytes, huge numbers and 70 KB lines. None panicked or printed an escape character, and no refusal changed the known file.
+- CMUdict's entries for punctuation, odd spellings of a cost, and a huge `-d`.
+- Inputs from pipes, including one byte at a time. Known files with 255-byte, non-UTF-8 and other odd names. Their mode and extended attributes are kept. A run through a link waited 12 s for another's lock, and kept its line.
+- 20,000 warnings into a slow reader, 50,000 unchecked commands, 300 applications for each command, one core, and eight open files. With a cost for every two vowels and every two consonants, 5,000 commands gave 900,000 collisions in 33 s.
+
+A file that the user may not write was only tried by injecting the error, since the review ran as root.
