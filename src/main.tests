@@ -743,6 +743,76 @@ test "remembering a phrase in one application doesn't undo its judgment in anoth
   })
 }
 
+const one_hidden = """
+  Applications: chat (1), mail (1)
+  Known and not shown: 1
+  0 collisions among 2 checked commands, with 0 unchecked.
+
+  """
+
+test "a line that says sends doesn't hide a new deletion, until -r rewrites it" with scenarios {
+  judged = "send | end | chat, mail | sends | 0.60  # mail asks first\n"
+  stdout = """
+    COULD DELETE OR SEND SOMETHING
+
+    1. "send" sounds like "end" in chat and mail, at distance 0.60
+       line 1, sends    S    EH  N  D
+       line 2, deletes  -    EH  N  D
+       cost             0.6
+       worse than when it was judged
+
+    Applications: chat (1), mail (1)
+    Known and not shown: 0
+    1 collision among 2 checked commands, with 0 unchecked.
+
+    """
+  stderr = "updated line 1: send | end | chat, mail | deletes | 0.60\n"
+  with_judgments("send | mail, chat | sends\nend | * | deletes\n", judged, () => {
+    expect run_command(with_known) == CommandResult { exit_code: 1, stdout }
+    expect run_command("{with_known} -r 1") == CommandResult { stdout: one_hidden, stderr }
+    expect read_file("known") == "send | end | chat, mail | deletes | 0.60  # mail asks first\n"
+  })
+}
+
+test "remembering a harmless phrase doesn't hide the same phrase where it deletes" with scenarios {
+  list = "send | mail, chat | sends\nend | * | harmless\nend | mail | deletes\n"
+  stdout = """
+    COULD DELETE OR SEND SOMETHING
+
+    1. "end" sounds like "end" in mail, at distance 0.00
+       line 2, harmless  EH  N  D
+       line 3, deletes   EH  N  D
+
+    2. "send" sounds like "end" in mail, at distance 0.60
+       line 1, sends    S    EH  N  D
+       line 3, deletes  -    EH  N  D
+       cost             0.6
+       worse than when it was judged
+
+    Applications: chat (1), mail (2)
+    Known and not shown: 1
+    2 collisions among 3 checked commands, with 0 unchecked.
+
+    """
+  with_judgments(list, none, () => {
+    expect run_command("{with_known} -r 2")
+      == CommandResult { exit_code: 1, stdout, stderr: send_line }
+  })
+}
+
+test "a line that says deletes stays when its collision is closer, but only sends" with scenarios {
+  judged = "send | end | chat, mail | deletes | 0.70\n"
+  with_judgments("send | mail, chat | sends\nend | * | harmless\n", judged, () => {
+    expect run_command("{with_known} -r 1")
+      == CommandResult { stdout: one_hidden, stderr: send_line }
+    expect read_file("known") == judged + send_line
+
+    write_file("commands", "send | mail, chat | sends\nend | * | deletes\n")
+    write_file("costs", "S - 0.7\n")
+    expect run_command("{everything} -k known") == CommandResult { stdout: one_hidden }
+  })
+}
+
 test "a missing file is created even if there's nothing minor to remember" with scenarios {
   with_judgments("send | * | sends\nend | * | harmless", none, () => {
     outcome = run_command("{with_known} -r minor")
