@@ -152,6 +152,11 @@ pub spec fn is_dangerous(collision: Collision) -> Bool {
     or any other in collision.sounds_like { other.command.effect is :deletes | :sends }
 }
 
+pub spec fn could_delete(collision: Collision) -> Bool {
+  collision.command.command.effect is :deletes
+    or any other in collision.sounds_like { other.command.effect is :deletes }
+}
+
 pub spec fn could_edit(collision: Collision) -> Bool {
   collision.command.command.effect is :edits
     or any other in collision.sounds_like { other.command.effect is :edits }

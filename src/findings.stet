@@ -1,5 +1,5 @@
 // Which collisions the report shows, once those that the user has judged are set aside.
-import ./collisions { Collision, is_ranked }
+import ./collisions { Collision, could_delete, is_ranked }
 import ./judgments { Judgment, Phrases }
 
 pub data Findings {
@@ -39,6 +39,13 @@ pub fn of(take found: List<Collision>, judged: [Judgment]?) -> Findings {
   claim every collision in old found {
     result.shown.has(collision) or any judgment in judged else [] {
       judgment.matches(collision) and not judgment.is_exceeded_by(collision)
+    }
+  }
+
+  // Only a line that says deletes can hide a collision that could delete something.
+  claim every collision in old found {
+    if could_delete(collision) and not result.shown.has(collision) {
+      any judgment in judged else [] { judgment.matches(collision) and judgment.effect is :deletes }
     }
   }
 

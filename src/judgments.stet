@@ -1,6 +1,6 @@
 // A judgment says that the user can live with a collision. It's a line of the known file, such as
 // "send | end | chat, mail | sends | 0.60".
-import ./collisions { Collision, could_edit, damage_of, is_dangerous }
+import ./collisions { Collision, could_delete, could_edit, damage_of, is_dangerous }
 import ./commands { Effect, Phrase }
 import ./costs { Distance, Hundredths }
 import ./scopes { Scope, is_active }
@@ -25,6 +25,7 @@ pub spec fn Judgment.matches(self, collision: Collision) -> Bool {
 // The collision is closer, more damaging or in more applications than the user agreed to.
 pub spec fn Judgment.is_exceeded_by(self, collision: Collision) -> Bool {
   collision.distance < @distance
+    or (could_delete(collision) and @effect is not :deletes)
     or (is_dangerous(collision) and @effect is :edits | :harmless)
     or (could_edit(collision) and @effect is :harmless)
     or (collision.scope is :everywhere and @scope is not :everywhere)
@@ -70,6 +71,7 @@ pub fn Judgment.of(collision: Collision) -> Judgment {
   // It agrees to nothing more than the user saw.
   claim result.scope == collision.scope and result.distance == collision.distance
   claim damage_of(result.effect) == collision.damage()
+  claim (result.effect is :deletes) == could_delete(collision)
 
   var effect = collision.command.command.effect
   for other in collision.sounds_like {

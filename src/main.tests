@@ -1118,10 +1118,20 @@ fn names_all(named: List<model.Application>?, needed: List<model.Application>?) 
   }
 }
 
+// Whether a line that says `judged` agrees to a command that has this effect.
+table allows(judged: Effect, effect: Effect) -> Bool {
+  :deletes  | _                             => true
+  :sends    | :sends or :edits or :harmless => true
+  :edits    | :edits or :harmless           => true
+  :harmless | :harmless                     => true
+  _         | _                             => false
+}
+
 fn World.hides(self, finding: Finding) -> Bool {
   @lines_matching(finding).any(judged => {
     is_named = names_all(judged.applications, @applications_of(finding))
-    is_named and finding.0 >= model.rank_of([judged.effect]) and finding.1 >= judged.hundredths
+    is_allowed = finding.2.all(at => allows(judged.effect, @lines[at].effect))
+    is_named and is_allowed and finding.1 >= judged.hundredths
   })
 }
 
@@ -1320,7 +1330,7 @@ fn draw_list(shown: [Finding], edit rng: Rng) -> (Text, List<Finding>) {
 // Whether writing this over `earlier` would lose none of what that agreed to.
 fn Judged.keeps(self, earlier: Judged) -> Bool {
   names_all(@applications, earlier.applications)
-    and model.rank_of([@effect]) <= model.rank_of([earlier.effect])
+    and allows(@effect, earlier.effect)
     and @hundredths <= earlier.hundredths
 }
 
