@@ -1,7 +1,7 @@
 # Notes
 
 ## Open questions
-- May `-r` narrow a line? Rewriting `send | end | browser, mail | sends | 0.70` for a collision that's only in mail would lose the judgment about the browser, and could bring a hidden collision back. Rule 9 forbids that, so for now such a line stays, and the new one is appended.
+None.
 
 ## Rules that must always hold
 1. Commands that can never be active together are never reported as a collision.
@@ -12,15 +12,16 @@
 6. The sounds that are printed are a real way to say the commands, and their costs add up to the distance.
 7. A sound that isn't accepted, or an application that my declaration lacks, never leads to a report.
 8. Every listed pronunciation counts, and so does every application that a command names, however many there are.
-9. What I remember is hidden on the next run with the same files, and no earlier judgment is ever lost.
+9. What I remember is hidden on the next run with the same files, and no earlier judgment is ever lost. The one exception is an editor's change in the instant before the file is replaced.
 10. Remembering never changes a comment or a line about other phrases, and never moves a line.
+11. A collision that could delete something is hidden only by a line that says `deletes`.
 
 ## Other rules
 - Any two commands are tried as a pair, however long they are. A pair can be one command said twice, as in "up up".
 - A pair never includes the command that it's compared with. So "go" isn't compared with "go" + "a", even if "a" is faint and deletes something.
 - A pair is only compared with single commands. So "ice" + "cream" and "I" + "scream" are all clear, though their sounds are identical. Runs of three or more aren't tried.
 - Commands are active together when one application has all of them. One application has the focus at a time, and keeps it between the two halves of a pair.
-- Deleting and sending share the first rank.
+- Deleting and sending share the first rank in the report, though a known line tells them apart.
 - A sound that ends one word and begins the next is said twice. So "left" + "tab" is a dropped T away from a command that's said L EH F T AE B.
 - Half of a pair can be dropped altogether. So if "a" deletes something, a harmless "write" collides with "right" + "a" in the first rank.
 - A collision takes the rank of the worst command in it, since a mishearing can go either way.
@@ -47,7 +48,7 @@
 - With `-r`, a known file that's also the costs, the sounds or a list of pronunciations is bad input. So is one that exists and can't be read. One whose folder is missing can't be written, and exits with 3.
 - If `-r` has nothing to add, it leaves the file alone, or creates an empty one.
 - `-r`'s numbers go by the known file as it was when the run began. Lines that are added to it during the search count like any other, and `updated line N` goes by the file as it's saved.
-- `-r` rewrites the last matching line only if the new text hides all that the old did: it has all of its applications, a heading that's at least as bad and a distance that's no greater. Otherwise it appends, even if an earlier matching line could have been rewritten.
+- `-r` rewrites the last matching line only if the new text hides all that the old did: it has all of its applications, an effect that's at least as bad and a distance that's no greater. Otherwise it appends, even if an earlier matching line could have been rewritten.
 - If several chosen collisions have the same phrases, the first in the report that can rewrite the line does so, and the others are appended.
 - Invisible characters before the first phrase or after the distance, such as a byte-order mark, stay when a line is rewritten.
 - Remembered lines stay if it's only the report that can't be written. If the disk fails so that a save can't be undone, the message says that the file may have the new lines. Undoing a rewrite takes a disk that can still sync a file, since otherwise a power cut could lose every judgment.

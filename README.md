@@ -45,8 +45,10 @@ It exits with 0 if all is clear, 1 if there's a collision or an unchecked word, 
 
 Two phrases match in either order, and three only in the report's. A collision is hidden if one matching line meets all of these by itself:
 - It names every application where the collision happens, or has `*`. Only `*` covers "everywhere".
-- The collision's heading is no worse than that of the line's effect.
+- None of the collision's commands has a worse effect than the line's. From the worst down, they're `deletes`, `sends`, `edits` and `harmless`.
 - The collision is no closer than the line's distance.
+
+So only a line that says `deletes` hides a collision that could delete something. **That line hides every effect, so you won't be told if one of its commands begins to send.**
 
 One that's matched but not hidden is marked `worse than when it was judged`. The numbers, the last line and the exit code count only what's shown, and `Known and not shown: N` counts the rest. Unchecked words are never hidden. A line with a phrase that no command has gets a warning.
 
@@ -54,7 +56,7 @@ One that's matched but not hidden is marked `worse than when it was judged`. The
 
     tmp/soundalike examples/commands.txt -p examples/pronunciations.txt -c examples/costs.txt -d 0.6 -k tmp/known.txt -r 1,minor
 
-For a collision that's marked as worse, it rewrites the last matching line where it stands, and keeps its indentation, comment and line ending. Any other is appended. No judgment is ever lost, so it also appends if that line has an application, a worse heading or a closer distance that the new one lacks, or if another chosen collision has just taken it.
+For a collision that's marked as worse, it rewrites the last matching line where it stands, and keeps its indentation, comment and line ending. Any other is appended. It never narrows a line, so it also appends if that line has an application, a worse effect or a closer distance that the new one lacks, or if another chosen collision has just taken it.
 
 It shows each line on standard error, with `updated line N: ` before a rewritten one, and then reports as a new run would. If the input is bad or the file can't be written, there's no report and the file is as it was. The exception is a disk that fails late in the save and can't undo it either. The message then says that the file may have the new lines.
 
@@ -112,8 +114,9 @@ These hold for any commands, pronunciations, costs, sounds, known file, `-d` and
 
 **Hiding and remembering**
 - A collision that was found is left out only if one judgment has its very phrases, and it's no closer, no more damaging and in no other application than that judgment says. Every such collision is left out, and without `-k` none is. Reading the judgments from the file's lines is only tested.
+- A collision with any command that deletes is left out only if that judgment says `deletes`.
 - Every collision that `-r`'s list names is hidden in the report that follows. The numbers are those of the report without `-r`, and one that it lacks is refused. Reading the list is only tested.
-- The judgment that's made for a collision has just its phrases, applications, heading and distance. That `-r` saves no other judgment, such as a looser one or one that you didn't choose, is only tested.
+- The judgment that's made for a collision has just its phrases, applications, worst effect and distance. That `-r` saves no other judgment, such as a looser one or one that you didn't choose, is only tested.
 - Whatever the known file hid before `-r`, it still hides, even with other commands or costs.
 - `-r` never moves a line. It only rewrites one that has the phrases of a judgment that it's saving, and keeps that line's comment, byte for byte. Finding where a comment begins is only tested, and so is that appending adds only a line break to the old last line.
 - Without `-r`, no file is changed.
@@ -132,7 +135,7 @@ The generated tests compare the program with a slow model that tries every combi
 - That `everywhere`, and a second or late declaration, are refused.
 - The text of each entry in the report: the headings' words, the phrases, the table of sounds, the mark on a worse collision and the totals.
 - That no collision is found twice, that no heading or unknown word is repeated, and that ties go in the order of their lines.
-- That `-r` adds and shows its lines in the report's order and never twice, and writes deletes before sends.
+- That `-r` adds and shows its lines in the report's order and never twice.
 - When `-r` rewrites a line instead of appending one, that it's the last that matches, and that the spaces around its text and its line ending stay.
 - That the known file has all of the new lines or none after a crash or a failing disk, and that two runs at once keep each other's lines.
 - The other exit codes, the warnings, and the messages for bad input.

@@ -182,17 +182,24 @@ pub spec fn has_dangerous_first(collisions: [Collision]) -> Bool {
 }
 
 // A mishearing can go either way, so the worst of the commands decides.
+pub fn Collision.worst_effect(self) -> Effect {
+  claim (result is :deletes) == could_delete(self)
+  claim (result is :deletes | :sends) == is_dangerous(self)
+  claim (result is :harmless) == (not is_dangerous(self) and not could_edit(self))
+
+  var worst = @command.command.effect
+  for other in @sounds_like {
+    if Int(other.command.effect) < Int(worst) { worst = other.command.effect }
+  }
+
+  worst
+}
+
 pub fn Collision.damage(self) -> Damage {
   claim (result is :deletes_or_sends) == is_dangerous(self)
   claim (result is :harmless) == (not is_dangerous(self) and not could_edit(self))
 
-  var worst = damage_of(@command.command.effect)
-  for other in @sounds_like {
-    damage = damage_of(other.command.effect)
-    if Int(damage) < Int(worst) { worst = damage }
-  }
-
-  worst
+  damage_of(@worst_effect())
 }
 
 pub fn Collision.line_numbers(self) -> List<Int> {

@@ -39,7 +39,7 @@ pub fn Judgment.covers(self, collision: Collision) -> Bool {
   claim result == not @is_exceeded_by(collision)
 
   scopes.includes(@scope, collision.scope)
-    and Int(collision.damage()) >= Int(damage_of(@effect))
+    and Int(collision.worst_effect()) >= Int(@effect)
     and collision.distance >= @distance
 }
 
@@ -60,7 +60,7 @@ pub fn Judgment.includes(self, other: Judgment) -> Bool {
 
   @key() == other.key()
     and scopes.includes(@scope, other.scope)
-    and Int(damage_of(other.effect)) >= Int(damage_of(@effect))
+    and Int(other.effect) >= Int(@effect)
     and other.distance >= @distance
 }
 
@@ -73,15 +73,10 @@ pub fn Judgment.of(collision: Collision) -> Judgment {
   claim damage_of(result.effect) == collision.damage()
   claim (result.effect is :deletes) == could_delete(collision)
 
-  var effect = collision.command.command.effect
-  for other in collision.sounds_like {
-    if Int(other.command.effect) < Int(effect) { effect = other.command.effect }
-  }
-
   Judgment {
     phrases: collision.phrases(),
     scope: collision.scope,
-    effect,
+    effect: collision.worst_effect(),
     distance: collision.distance,
   }
 }

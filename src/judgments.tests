@@ -57,7 +57,6 @@ test "a judgment includes those with its phrases that agree to no more than it d
   within = each(
     "send | end | chat, mail | sends | 0.60",
     "end | send | mail | sends | 0.61",
-    "send | end | chat, mail | deletes | 0.60",
     "send | end | chat | harmless | 1",
   )
   expect judgment.includes(judgment_of(within))
@@ -74,6 +73,12 @@ test "but not one that has other phrases, or is wider, more damaging or closer" 
     "align | a | line | chat, mail | edits | 0.59",
   )
   expect not judgment.includes(judgment_of(beyond))
+}
+
+test "deletes includes every effect, and no other includes deletes" {
+  deletes = judgment_of("send | end | chat, mail | deletes | 0.60")
+  other = judgment_of("send | end | chat, mail | {each("sends", "edits", "harmless")} | 0.60")
+  expect deletes.includes(deletes) and deletes.includes(other) and not other.includes(deletes)
 }
 
 // Pieces of names that mean something in a line, or that change when their case is folded.

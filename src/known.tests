@@ -70,7 +70,7 @@ test "of several matching lines, only the last is rewritten" {
 }
 
 test "a line stays if rewriting it would lose any of its judgment" {
-  more = each("chat | sends | 0.7", "* | sends | 0.7", "mail | edits | 0.5")
+  more = each("chat | sends | 0.7", "* | sends | 0.7", "mail | edits | 0.5", "mail | deletes | 0.7")
   file = "{outdated}\nsend it | end | {more}\n"
   expect revised(file, send_line) == file + send_line
 }

@@ -566,7 +566,7 @@ test "naming every declared application doesn't cover everywhere" with scenarios
 
 test "all is clear once every collision is hidden, and only those within -d are counted"
     with scenarios {
-  judged = "end | send | * | sends | 0\nundo | end | * | edits | 0"
+  judged = "end | send | * | deletes | 0\nundo | end | * | edits | 0"
   with_judgments("send | * | deletes\nend | * | harmless", judged, () => {
     last = "0 collisions among 2 checked commands, with 0 unchecked.\n"
     stderr = "soundalike: warning: known: line 2: no command has this phrase: undo\n"
