@@ -1,9 +1,11 @@
 // These tests run the real main on a simulated machine.
+import file_details
 import random { Rng }
 import server/scenarios {
   CommandResult, check_all_or_nothing, check_concurrent, read_file, run_command, start_command,
   write_file,
 }
+import sim
 import system { FakeDisk }
 import ./commands { Effect }
 import ./model { Entry, Finding, Phone, Place, Prices, Ways }
@@ -944,6 +946,74 @@ test "a save is taken back whatever it changed, unless the file has changed sinc
   expect io.read_text("known") == send_line
   take_back("known", send_line, earlier.bytes)
   expect io.read_text("known") == earlier
+}
+
+// A run with -r makes fewer than this, even if its save fails.
+const file_operation_limit = 50
+
+// Runs -r 1, and holds it up before one of its file operations while `meanwhile` runs. If it ends
+// before that operation, `meanwhile` runs afterward.
+fn remember_beside<T>(held_up_at: Int, meanwhile: concurrent fn() -> T) -> (CommandResult, T) {
+  (outcome, other) = sim.pause_at_file_operation(
+    held_up_at,
+    200ms,
+    () => run_command("{with_known} -r 1"),
+    _ => meanwhile(),
+  )
+
+  if held_up_at == file_operation_limit { expect other is none }
+  (outcome, other else meanwhile())
+}
+
+fn add_note(path: Str) { write_file(path, "{read_file(path) else ""}# note\n") }
+
+fn link_known_to_real() {
+  scenarios.main_host().run_function(() => {
+    file_details.make_symlink("real", "known") catch e { panic("{e}") }
+  })
+}
+
+fn is_still_linked() -> Bool {
+  scenarios.main_host().run_function(() => {
+    (file_details.link_target("known") catch _ { return false }) == "real".bytes
+  })
+}
+
+fn warns_of_lines(outcome: CommandResult) -> Bool {
+  outcome.stderr.contains("may have the new lines")
+}
+
+test "a save that fails late doesn't erase what another run has saved since" with scenarios {
+  with_judgments(small_set, "# x\n", () => {
+    scenarios.set_disk_fault(:error_after(1), optional: true)
+    (_, other) = remember_beside(each(1..=file_operation_limit), () => {
+      scenarios.set_disk_fault(:ok)
+      run_command("{with_known} -r minor")
+    })
+
+    expect other.stderr == align_lines
+    expect read_file("known") is some(file) and file.contains(align_lines)
+  })
+}
+
+test "nor does it remove a link to a file that wasn't there yet" with scenarios {
+  with_judgments(small_set, none, () => {
+    link_known_to_real()
+    scenarios.set_disk_fault(:error_after(1))
+    outcome = run_command("{with_known} -r 1")
+    expect outcome.exit_code == 3 and outcome.stdout == ""
+    expect is_still_linked()
+    expect read_file("real") is none or warns_of_lines(outcome)
+  })
+}
+
+test "nor does it keep its line without saying so, if an editor has added another" with scenarios {
+  with_judgments(small_set, "# x\n", () => {
+    scenarios.set_disk_fault(:error_after(1))
+    (outcome, _) = remember_beside(each(1..=file_operation_limit), () => add_note("known"))
+    expect outcome.exit_code == 3 and outcome.stdout == ""
+    expect read_file("known") == "# x\n# note\n" or warns_of_lines(outcome)
+  })
 }
 
 const outdated_align = "align | a | line | editor | edits | 0.3  # mine"
