@@ -1016,6 +1016,80 @@ test "nor does it keep its line without saying so, if an editor has added anothe
   })
 }
 
+// Runs a test on each kind of known file, and passes it the name of the file that has the lines.
+fn with_each_known_file(scene: fn(Str)) {
+  with_judgments(small_set, none, () => {
+    path = each("known", "real")
+    if path == "real" { link_known_to_real() }
+    if each<Str?>(none, "# x\n", judged_in_may) is some(text) { write_file(path, text) }
+    scene(path)
+    expect path == "known" or is_still_linked()
+  })
+}
+
+// Whatever else happens, a run must leave its user with a true idea of whether `lines` were saved.
+fn expect_truth_about(lines: Str, outcome: CommandResult, path: Str) {
+  file = read_file(path) else ""
+  if outcome.exit_code == 0 or outcome.exit_code == 1 {
+    expect lines.lines().all(line => file.contains(line))
+  } else {
+    expect outcome.exit_code == 3 and outcome.stdout == ""
+    expect warns_of_lines(outcome) or not lines.lines().any(line => file.contains(line))
+  }
+}
+
+// A save makes fewer changes to the disk than this.
+const change_limit = 7
+
+fn fail_change(step: Int) {
+  scenarios.main_host().edit_disk(disk => { disk.failing_changes = [step] })
+}
+
+test "wherever a save fails and another run cuts in, both tell the truth, and a link stays"
+    with scenarios {
+  set_time_limit(120s)
+  with_each_known_file(path => {
+    fail_change(each(0..=change_limit))
+    (outcome, process) = remember_beside(each(1..=file_operation_limit), () => {
+      started = start_command("{with_known} -r minor")
+      _ = started.wait_for_exit(100ms)  // It may have to wait until the first run goes on.
+      started
+    })
+
+    exit_code = process.wait_for_exit(1m) else panic("the second run got its turn")
+    other = CommandResult { exit_code, stdout: process.stdout(), stderr: process.stderr() }
+    expect_truth_about(send_line, outcome, path)
+    expect_truth_about(align_lines, other, path)
+  })
+}
+
+test "and so it is when an editor cuts in" with scenarios {
+  set_time_limit(120s)
+  with_each_known_file(path => {
+    step = each(0..=change_limit)
+    fail_change(step)
+    (outcome, _) = remember_beside(each(1..=file_operation_limit), () => add_note(path))
+    if step == change_limit { expect outcome.exit_code == 1 }
+    expect_truth_about(send_line, outcome, path)
+  })
+}
+
+test "and when the disk stops working altogether, so that the file can't be read back"
+    with scenarios {
+  with_each_known_file(path => {
+    failing_calls = [each(0..=file_operation_limit)] + List.filled(file_operation_limit, 0)
+    scenarios.main_host().edit_disk(disk => { disk.failing_calls = failing_calls })
+    outcome = run_command("{with_known} -r 1")
+    scenarios.main_host().edit_disk(disk => { disk.failing_calls = [] })
+
+    if outcome.exit_code == 2 {  // An input couldn't be read.
+      expect outcome.stdout == "" and not (read_file(path) else "").contains(send_line.trim())
+    } else {
+      expect_truth_about(send_line, outcome, path)
+    }
+  })
+}
+
 const outdated_align = "align | a | line | editor | edits | 0.3  # mine"
 
 test "whatever fails, the known file has all of the new lines or none" with scenarios {
