@@ -324,6 +324,10 @@ fn check(inputs: Inputs, limit: Distance) -> Bool fails BadInput | Unsaved | io.
 // Only remembering changes a file.
 claim never uses files except [files.read, save_judgments]
 
+// It does that by a single update, which takes turns with other runs and keeps a link.
+claim never uses files except [files.read, io.update]
+claim before io.update { io.update never called }
+
 fn main() -> u8 {
   // What's checked is what was read, at the distance that was asked for.
   claim before check(inputs, limit) {
