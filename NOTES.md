@@ -15,6 +15,7 @@ None.
 9. What I remember is hidden on the next run with the same files, and no earlier judgment is ever lost. The one exception is an editor's change in the instant before the file is replaced.
 10. Remembering never changes a comment or a line about other phrases, and never moves a line.
 11. A collision that could delete something is hidden only by a line that says `deletes`.
+12. A failed save never removes a link or what another run saved, and never leaves a change of its own without saying that it may have.
 
 ## Other rules
 - Any two commands are tried as a pair, however long they are. A pair can be one command said twice, as in "up up".
@@ -51,5 +52,6 @@ None.
 - `-r` rewrites the last matching line only if the new text hides all that the old did: it has all of its applications, an effect that's at least as bad and a distance that's no greater. Otherwise it appends, even if an earlier matching line could have been rewritten.
 - If several chosen collisions have the same phrases, the first in the report that can rewrite the line does so, and the others are appended.
 - Invisible characters before the first phrase or after the distance, such as a byte-order mark, stay when a line is rewritten.
-- Remembered lines stay if it's only the report that can't be written. If the disk fails so that a save can't be undone, the message says that the file may have the new lines. Undoing a rewrite takes a disk that can still sync a file, since otherwise a power cut could lose every judgment.
+- Remembered lines stay if it's only the report that can't be written.
+- After a failed save that had something to change, the known file is read back. Unless it's just as it was, the message says that it may have the new lines. So an early failure says that too, if the file can't be read or someone else has just changed it.
 - A remembered application whose name begins with `#` has no space before it, since it would begin a comment.

@@ -58,7 +58,7 @@ One that's matched but not hidden is marked `worse than when it was judged`. The
 
 For a collision that's marked as worse, it rewrites the last matching line where it stands, and keeps its indentation, comment and line ending. Any other is appended. It never narrows a line, so it also appends if that line has an application, a worse effect or a closer distance that the new one lacks, or if another chosen collision has just taken it.
 
-It shows each line on standard error, with `updated line N: ` before a rewritten one, and then reports as a new run would. If the input is bad or the file can't be written, there's no report and the file is as it was. The exception is a disk that fails late in the save and can't undo it either. The message then says that the file may have the new lines.
+It shows each line on standard error, with `updated line N: ` before a rewritten one, and then reports as a new run would. If the input is bad or the file can't be written, there's no report and the file is as it was. The exception is a disk that fails late in the save, once the new file has taken the old one's place. That isn't undone, and the message says that the file `may have the new lines`. Look at the file or the report before you repeat `-r`, since the numbers may have changed.
 
 ## The files
 They're all UTF-8 text, in which case doesn't matter, and a `#` at the start of a word begins a comment.
@@ -119,9 +119,9 @@ These hold for any commands, pronunciations, costs, sounds, known file, `-d` and
 - The judgment that's made for a collision has just its phrases, applications, worst effect and distance. That `-r` saves no other judgment, such as a looser one or one that you didn't choose, is only tested.
 - Whatever the known file hid before `-r`, it still hides, even with other commands or costs.
 - `-r` never moves a line. It only rewrites one that has the phrases of a judgment that it's saving, and keeps that line's comment, byte for byte. Finding where a comment begins is only tested, and so is that appending adds only a line break to the old last line.
-- Without `-r`, no file is changed.
+- Without `-r`, no file is changed. With it, there's at most one save, and nothing else is written or removed, even if that save fails.
 
-These are proved of the new contents that `-r` works out. That they read back as meant is checked on every call, before they're saved. Saving them and undoing a failed save are only tested, and REVIEWS.md lists bugs in the undoing.
+The rules about lines are proved of the new contents that `-r` works out. That they read back as meant is checked on every call, before they're saved. The save itself, and the message if it fails, are only tested.
 
 **The report**
 - Collisions that could delete or send something come first, then those that could edit something, and then the rest. Within each, the closest come first.
@@ -138,5 +138,6 @@ The generated tests compare the program with a slow model that tries every combi
 - That `-r` adds and shows its lines in the report's order and never twice.
 - When `-r` rewrites a line instead of appending one, that it's the last that matches, and that the spaces around its text and its line ending stay.
 - That the known file has all of the new lines or none after a crash or a failing disk, and that two runs at once keep each other's lines.
+- That a failed save keeps a link and what another run saved, and leaves no line of its own without saying that it may have.
 - The other exit codes, the warnings, and the messages for bad input.
 - Speed. With a list of 135,000 words on four cores, 500 commands took 0.2 s and 5,000 took 8 s. The same 100 commands in each of 80 applications took 1 s. 20,000 known lines add about 0.1 s, and updating them all takes about 0.1 s longer than appending them. The time grows with the square of the number of commands, and faster if a large `-d` lets most pairs collide.

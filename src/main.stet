@@ -247,10 +247,13 @@ fn save_judgments(request: Request, chosen: [Judgment], listing: Listing) -> Rev
       BadLine(line) => fail bad_known_line(request.file, line)
       io.Error(cause) => {
         message: LogLine = "{request.file}: can't be written: {cause.reason}"
-        if saved is some(revised) {
-          take_back(request.path, revised.contents, earlier) catch _ {
-            fail Unsaved { message: "{message}, and it may have the new lines" }
-          }
+
+        // An update can fail after the new file has taken its place, if the folder can't be synced.
+        // That isn't undone, since another run or an editor may already have built on it.
+        if saved is some(revised)
+            and earlier != revised.contents
+            and not surely_holds(request.path, earlier) {
+          fail Unsaved { message: "{message}, and it may have the new lines" }
         }
 
         fail Unsaved { message }
@@ -261,20 +264,10 @@ fn save_judgments(request: Request, chosen: [Judgment], listing: Listing) -> Rev
   saved else panic("an update that succeeds has called its function")
 }
 
-// An update can fail after the new file has taken its place, if the folder can't be synced.
-fn take_back(path: Path, written: [u8], earlier: [u8]?) {
-  now = file_changes.snapshot(path)
-  if now.bytes != written or earlier == written { return }
-  match earlier {
-    none => io.remove(path, durable: false)
-
-    // Cutting new lines off can't lose the earlier ones, even on a disk that no longer syncs.
-    some(contents) if written.starts_with(contents) =>
-      io.open_to_write(path, create: false, durable: false).resize(contents.size)
-
-    // This has to sync, or a power cut could leave neither the old judgments nor the new.
-    some(contents) => now.replace_if_unchanged(path, contents)
-  }
+// `contents` is none for a missing file. Nothing is sure of one that can't be read.
+fn surely_holds(path: Path, contents: [u8]?) -> Bool {
+  now = file_changes.snapshot(path) catch _ { return false }
+  now.bytes == contents
 }
 
 // Remembers what was asked for, prints the report, and returns whether all is clear.

@@ -6,7 +6,6 @@ import server/scenarios {
   write_file,
 }
 import sim
-import system { FakeDisk }
 import ./commands { Effect }
 import ./model { Entry, Finding, Phone, Place, Prices, Ways }
 
@@ -892,60 +891,44 @@ test "a known file that can't be written exits with 3, and there's no report" wi
 
     scenarios.set_disk_fault(:full)
     outcome = run_command("{with_known} -r 1")
-    expect outcome.exit_code == 3 and outcome.stdout == ""
+    expect outcome.exit_code == 3 and outcome.stdout == "" and not warns_of_lines(outcome)
     expect read_file("known") == judged
   })
 }
 
-test "wherever the disk fails, exiting with 3 leaves the known file as it was" with scenarios {
-  (before, after) = each<(Str?, Text)>((none, send_line), ("# mine", "# mine\n{send_line}"))
-  with_judgments(small_set, before, () => {
-    scenarios.set_disk_fault(:error_after(each(0..4)), optional: true)
-    outcome = run_command("{with_known} -r 1")
-    if outcome.exit_code == 3 {
-      expect outcome.stdout == "" and read_file("known") == before
-    } else {
-      expect outcome.exit_code == 1 and read_file("known") == after
-    }
-  })
-}
-
-test "if the disk stops syncing, a rewrite is left only where the message says so" with scenarios {
-  (good_syncs, exit_code, after, is_warned) = each<(Int, Int, Str, Bool)>(
-    (0, 3, judged_in_may, false),
-    (1, 3, judged_again, true),
-    (2, 1, judged_again, false),
+test "if the disk stops syncing, a change is left only where the message says so" with scenarios {
+  (before, after) = each<(Str?, Text)>(
+    (none, send_line),
+    ("# mine", "# mine\n{send_line}"),
+    (judged_in_may, judged_again),
   )
-  with_judgments(small_set, judged_in_may, () => {
+  (good_syncs, exit_code, is_changed, is_warned) =
+    each((0, 3, false, false), (1, 3, true, true), (2, 1, true, false), (3, 1, true, false))
+  with_judgments(small_set, before, () => {
     scenarios.set_disk_fault(:error_after(good_syncs), optional: true)
     outcome = run_command("{with_known} -r 1")
     expect outcome.exit_code == exit_code and outcome.stdout.is_empty() == (exit_code == 3)
     expect outcome.stderr.contains("it may have the new lines") == is_warned
-    expect read_file("known") == after
-  })
-}
-
-test "whichever one step of a save fails, exiting with 3 leaves no line rewritten" with scenarios {
-  with_judgments(small_set, judged_in_may, () => {
-    step = each(0..10)
-    scenarios.main_host().edit_disk(disk => { disk.failing_changes = [disk.changes_tried + step] })
-    outcome = run_command("{with_known} -r 1")
-    if outcome.exit_code == 3 {
-      expect outcome.stdout == "" and read_file("known") == judged_in_may
+    if is_changed {
+      expect read_file("known") == after
     } else {
-      expect outcome.exit_code == 1 and read_file("known") == judged_again
+      expect read_file("known") == before
     }
   })
 }
 
-test "a save is taken back whatever it changed, unless the file has changed since"
-    with Fs, Disk, FileInfo, FileControl = FakeDisk.new() {
-  earlier = each("", "send | end | mail | sends | 0.7  # mine")
-  io.save("known", send_line)
-  take_back("known", align_lines, earlier.bytes)
-  expect io.read_text("known") == send_line
-  take_back("known", send_line, earlier.bytes)
-  expect io.read_text("known") == earlier
+test "so it is whichever one step of a save fails" with scenarios {
+  with_judgments(small_set, judged_in_may, () => {
+    fail_change(each(0..10))
+    outcome = run_command("{with_known} -r 1")
+    if outcome.exit_code == 3 {
+      expect outcome.stdout == ""
+      expect read_file("known")
+        == if warns_of_lines(outcome) { judged_again } else { judged_in_may }
+    } else {
+      expect outcome.exit_code == 1 and read_file("known") == judged_again
+    }
+  })
 }
 
 // A run with -r makes fewer than this, even if its save fails.
@@ -1038,8 +1021,8 @@ fn expect_truth_about(lines: Str, outcome: CommandResult, path: Str) {
   }
 }
 
-// A save makes fewer changes to the disk than this.
-const change_limit = 7
+// A save makes fewer changes to the disk than this, even if an editor makes it start again.
+const change_limit = 12
 
 fn fail_change(step: Int) {
   scenarios.main_host().edit_disk(disk => { disk.failing_changes = [step] })
