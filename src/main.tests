@@ -325,6 +325,40 @@ test "a bad, missing or second list of sounds is refused" with scenarios {
   })
 }
 
+test "two listed sounds that differ only in case are refused, and not merged" with scenarios {
+  (words, sounds, problem) = each(
+    ("sip s I p\nship S I p\n", "s S I p\n", "line 1: the sounds s and S"),
+    ("sip s I1 p\nship sh I1 p\n", "s sh p I1\ni0\n", "line 2: the sounds I1 and i0"),
+  )
+  with_commands("sip | * | harmless\nship | * | sends\n", () => {
+    write_file("words", words)
+    write_file("costs", "")
+    write_file("sounds", sounds)
+    expect run_command("{everything} -s sounds")
+      == refusal("sounds: {problem} differ only in case, so rename one of them")
+  })
+}
+
+test "a sound may be listed again, and its case doesn't matter in the other files" with scenarios {
+  stdout = """
+    COULD DELETE OR SEND SOMETHING
+
+    1. "sip" sounds like "ship" everywhere, at distance 0.40
+       line 1, harmless  S    IH  P
+       line 2, sends     SH   IH  P
+       cost              0.4
+
+    1 collision among 2 checked commands, with 0 unchecked.
+
+    """
+  with_commands("sip | * | harmless\nship | * | sends\n", () => {
+    write_file("words", "sip S ih1 p\nship Sh IH0 P\n")
+    write_file("costs", "s SH 0.4\n")
+    write_file("sounds", "s sh p s  # S is only in this comment\nih ih0 ih1\n")
+    expect run_command("{everything} -s sounds") == CommandResult { exit_code: 1, stdout }
+  })
+}
+
 fn undeclared(line_number: Int, name: Str) -> CommandResult {
   refusal("commands: line {line_number}: \"{name}\" isn't a declared application")
 }
