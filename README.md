@@ -61,7 +61,7 @@ For a collision that's marked as worse, it rewrites the last matching line where
 It shows each line on standard error, with `updated line N: ` before a rewritten one, and then reports as a new run would. If the input is bad or the file can't be written, there's no report and the file is as it was. The exception is a disk that fails late in the save, once the new file has taken the old one's place. That isn't undone, and the message says that the file `may have the new lines`. Look at the file or the report before you repeat `-r`, since the numbers may have changed.
 
 ## The files
-They're all UTF-8 text, in which case doesn't matter, and a `#` at the start of a word begins a comment.
+They're all UTF-8 text, in which case doesn't tell two names apart, and a `#` at the start of a word begins a comment.
 
 **Commands** have a phrase, the applications in which it's active, and its effect. `*` means every application, and an application's name has no spaces. The effect is `deletes`, `sends`, `edits` or `harmless`. A file with no commands is bad input.
 
@@ -91,11 +91,14 @@ Only CMUdict's 39 sounds are accepted, here and in the costs, with or without a 
     s n d t  # consonants
     ɛ ə      # vowels
 
+**Sounds that are told apart only by case, or by a final 0, 1 or 2, have to be renamed.** A list with two names that differ only in case, such as X-SAMPA's `s` and `S`, is refused, whatever their stress marks. A final 0, 1 or 2 is taken for a stress mark, so the tones `a1` and `a2` are one sound, and there's no warning.
+
 ## What's proved
 These hold for any commands, pronunciations, costs, sounds, known file, `-d` and `-r`. They're about a run that finishes, and don't rule out a crash or running out of memory.
 
 **Slips in the files**
 - A line of pronunciations or costs is refused if it has a sound that isn't accepted. Which sounds are accepted (the 39, or those that `-s` lists) is only tested.
+- A list of sounds is refused if it spells one sound in two ways, as `s` and `S` do. That case makes another spelling, while a stress mark or how an accent was typed doesn't, is only tested.
 - Once the applications are declared, a command that names any other is refused. So is a known line, though that it's checked against the commands file's declaration is only tested.
 - After a line is refused, the commands aren't checked. Nor are they if there are none.
 

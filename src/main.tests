@@ -281,7 +281,7 @@ test "a list of sounds allows another notation, and is read as the other files a
   sounds = each(
     "# consonants\ns n d t\nɛ ə  # vowels\n",
     "\u{feff}S\tN\u{a0}D\u{200b}\r\n\r\nT Ɛ1",
-    "s n d t ɛ0 ɛ2 s\nS",
+    "s n d t ɛ0 ɛ2 s\ns",
   )
   with_ipa(sounds, () => {
     expect run_command("{everything} {each("-s", "--sounds")} sounds")

@@ -7,12 +7,14 @@ pub type Sound = Size
 // What a dropped sound is heard as, and what an added one is heard in place of.
 pub const silence: Sound = 0
 
-pub type Problem = unaccepted(Text) | dash
+pub type Problem = unaccepted(Text) | dash | differ_in_case(earlier: Text, later: Text)
 
 pub fn Problem.message(self) -> LogLine {
   match self {
     :unaccepted(written) => "{written} isn't an accepted sound (see --help)"
     :dash => "- isn't a sound, and only has a meaning in the costs"
+    :differ_in_case(earlier, later) =>
+      "the sounds {earlier} and {later} differ only in case, so rename one of them"
   }
 }
 
@@ -21,25 +23,42 @@ const cmudict_names = """
   """
 
 // The sounds that the pronunciations and the costs may name. Any other is taken to be a slip.
-pub type Accepted { keys: Set<Text> = Set() }
+pub type Accepted {
+  names: Map<Text, Text> = Map(),  // as each was first listed, by `key_of`
+}
 
 pub fn Accepted.new() -> Accepted { Accepted {} }
 
-pub fn Accepted.cmudict() -> Accepted {
-  Accepted { keys: Set.of(cmudict_names.words().map(key_of)) }
+pub fn Accepted.cmudict() -> Accepted { Accepted.of(cmudict_names) }
+
+fn Accepted.of(names: Str) -> Accepted {
+  Accepted { names: Map.of(names.words().list(), name => (key_of(name), Text(name))) }
 }
 
 // The dash is let through, for the costs.
 pub spec fn Accepted.allows(self, written: Str) -> Bool {
-  key_of(written) == "-" or @keys.has(key_of(written))
+  key_of(written) == "-" or @names.has(key_of(written))
+}
+
+// Whether this name's sound is listed in this very case.
+spec fn Accepted.lists(self, written: Str) -> Bool {
+  @names.get(key_of(written)) is some(first) and spelling_of(first) == spelling_of(written)
 }
 
 // Reads a line such as "s n d t".
 pub fn Accepted.add_line(edit self, line: [u8]) {
+  // Each sound keeps one spelling, so two names that differ in case never become one sound.
+  claim if succeeds {
+    every written in unicode.words(lines.content(line)) { @lists(written) }
+  }
+
+  claim every key, name in old @names { @names.get(key) == name }
+
   for written in unicode.words(lines.content(line)) {
     key = key_of(written)
     if key == "-" { fail Problem.dash }
-    @keys.add(key)
+    first = @names.get_or_insert(key, written)
+    if spelling_of(first) != spelling_of(written) { fail Problem.differ_in_case(first, written) }
   }
 }
 
@@ -50,7 +69,7 @@ pub type Alphabet {
   numbers: Map<Text, Sound> = Map.of_pairs([("-", silence)]),  // by `key_of`
 }
   // Only silence and the accepted sounds ever get a number.
-  claim @numbers.has("-") and every key, _ in @numbers { key == "-" or @accepted.keys.has(key) }
+  claim @numbers.has("-") and every key, _ in @numbers { key == "-" or @accepted.names.has(key) }
 
 pub fn Alphabet.new(take accepted: Accepted = Accepted.cmudict()) -> Alphabet {
   Alphabet { accepted }
@@ -69,7 +88,7 @@ pub fn Alphabet.sound(edit self, written: Str) -> Sound {
 
   key = key_of(written)
   if @numbers.get(key) is some(known) { return known }
-  if not @accepted.keys.has(key) { fail Problem.unaccepted(written) }
+  if not @accepted.names.has(key) { fail Problem.unaccepted(written) }
   sound = @names.size
   @numbers[key] = sound
   @names.push(without_stress(written).upper_ascii())
@@ -94,13 +113,16 @@ pub fn Alphabet.all_names(self) -> [Text] { @names }
 // Ignores case and a final stress mark, so "AH0", "AH1" and "ah" are all one sound.
 fn key_of(written: Str) -> Text { unicode.name_key(without_stress(written)) }
 
+// Keeps case, but not a final stress mark or how an accent was typed.
+fn spelling_of(written: Str) -> Text { unicode.nfc(without_stress(written)) }
+
 fn without_stress(written: Str) -> Str {
   last = written.size - 1
   if last > 0 and written[last] is '0'..='2' { written[..last] } else { written }
 }
 
 test "case and stress don't make a different sound" {
-  var alphabet = Alphabet.new(Accepted { keys: Set.of(["aa", "ah", "ah3", "0", "ə"]) })
+  var alphabet = Alphabet.new(Accepted.of("aa ah ah3 0 ə"))
   sound = alphabet.sound("AH0")
   expect alphabet.sound(each("AH", "AH1", "ah2")) == sound
   expect alphabet.name(sound) == "AH"
@@ -109,7 +131,7 @@ test "case and stress don't make a different sound" {
 }
 
 test "nor does the case of an accented letter, or how it was typed" {
-  var alphabet = Alphabet.new(Accepted { keys: Set.of(["é", "e", "è", "ə"]) })
+  var alphabet = Alphabet.new(Accepted.of("é e è ə"))
   sound = alphabet.sound("é")
   expect alphabet.sound(each("É", "e\u{301}", "E\u{301}1")) == sound
   expect alphabet.name(sound) == "é"

@@ -35,7 +35,7 @@ test "listed names that look different stay apart, or else the later one's line 
     line = names.map(name => name.typed()).join(" ")
     listed.extend(names)
     if listed.any(a => listed.any(b => a.lower() == b.lower() and a.seen() != b.seen())) {
-      expect accepted.add_line(line) fails
+      expect accepted.add_line(line) fails :differ_in_case(_, _)
       return
     }
 
