@@ -1107,6 +1107,20 @@ test "and when the disk stops working altogether, so that the file can't be read
   })
 }
 
+test "a failed save that had nothing to add doesn't warn of new lines" with scenarios {
+  with_judgments(small_set, align_lines, () => {
+    scenarios.set_disk_fault(:error)
+    (outcome, _) = sim.pause_at_file_operation(
+      each(1..=file_operation_limit),
+      200ms,
+      () => run_command("{with_known} -r minor"),
+      _ => add_note("known"),
+    )
+
+    expect outcome.exit_code == 3 and outcome.stdout == "" and not warns_of_lines(outcome)
+  })
+}
+
 const outdated_align = "align | a | line | editor | edits | 0.3  # mine"
 
 test "whatever fails, the known file has all of the new lines or none" with scenarios {
