@@ -1,4 +1,5 @@
 # Reviews
+Each describes the program at the commit that it names. Since then, the three bugs in a failed save have been fixed, a `sends` line no longer hides a deletion, `-s` refuses names that differ only in case, and the owner has settled that `-r` never narrows a line.
 
 ## 2027-01-08, at 53d3e4e
 Three bugs, all in an `-r` whose disk fails late in the save. None was found on a working disk.
