@@ -26,13 +26,16 @@ const pronunciations = """
 
 const everything = "commands -p words -c costs"
 
-// Runs a test on a machine that has these commands, and the sample's sounds.
-fn with_commands(list: Str, scene: fn()) {
-  files: [(Str, [u8])] = [
-    ("commands", list),
-    ("words", pronunciations),
-    ("costs", "M N 0.3  # nasals\nS - 0.65\n"),
-  ]
+// Runs a test on a machine that has the files commands, words and costs, and perhaps known.
+fn with_files(
+  list: [u8],
+  words: [u8] = pronunciations,
+  costs: [u8] = "M N 0.3  # nasals\nS - 0.65\n",
+  known: Str? = none,
+  scene: fn(),
+) {
+  var files: List<(Str, [u8])> = [("commands", list), ("words", words), ("costs", costs)]
+  if known is some(text) { files.push(("known", text)) }
   scenarios.run(main, autostart: false, files: files, scene)
 }
 
@@ -73,7 +76,7 @@ test "collisions are printed with their sounds aligned, and the dangerous ones f
     3 collisions among 6 checked commands, with 0 unchecked.
 
     """
-  with_commands(list, () => {
+  with_files(list, () => {
     expect run_command(everything) == CommandResult { exit_code: 1, stdout }
     expect run_command("{everything} --max-distance 0.3").stdout.contains("\n2 collisions")
     expect run_command("{everything} -d 0").stdout.contains("\n1 collision ")
@@ -93,13 +96,13 @@ test "a command that sounds like two others run together is reported" with scena
     1 collision among 3 checked commands, with 0 unchecked.
 
     """
-  with_commands("align | editor | edits\na | * | harmless\nlime | * | deletes", () => {
+  with_files("align | editor | edits\na | * | harmless\nlime | * | deletes", () => {
     expect run_command(everything) == CommandResult { exit_code: 1, stdout }
   })
 }
 
 test "commands in different applications don't collide" with scenarios {
-  with_commands("write | editor | deletes\nright | mail | sends\nright | shell | edits", () => {
+  with_files("write | editor | deletes\nright | mail | sends\nright | shell | edits", () => {
     stdout = """
       Applications: editor (1), mail (1), shell (1)
       0 collisions among 3 checked commands, with 0 unchecked.
@@ -129,7 +132,7 @@ test "a command's fourth application counts, with or without a declaration" with
     1 collision among 2 checked commands, with 0 unchecked.
 
     """
-  with_commands(list, () => {
+  with_files(list, () => {
     write_file("words", "send S EH1 N D\nsent S EH1 N T\n")
     write_file("costs", "T D 0.3\n")
     expect run_command(everything) == CommandResult { exit_code: 1, stdout }
@@ -137,7 +140,7 @@ test "a command's fourth application counts, with or without a declaration" with
 }
 
 test "the closest of a word's pronunciations is the one that's shown" with scenarios {
-  with_commands("READ | Mail | harmless\r\nred | mail | edits\r\n", () => {
+  with_files("READ | Mail | harmless\r\nred | mail | edits\r\n", () => {
     expect run_command(everything).stdout.contains("0.00\n   line 1, harmless  R  EH  D\n")
   })
 }
@@ -155,7 +158,7 @@ test "a word's fifth pronunciation counts, in the same list or a later one" with
     1 collision among 2 checked commands, with 0 unchecked.
 
     """
-  with_commands("sql | * | sends\nsequel | * | harmless\n", () => {
+  with_files("sql | * | sends\nsequel | * | harmless\n", () => {
     write_file("costs", "")
     write_file("words", four + rest)
     expect run_command("{everything} -d 0") == CommandResult { exit_code: 1, stdout }
@@ -178,7 +181,7 @@ test "a word with no pronunciation is unchecked until a list has it" with scenar
     0 collisions among 1 checked command, with 2 unchecked.
 
     """
-  with_commands("send | * | sends\nsendd | * | edits\nsendd yeet line yeet | * | deletes", () => {
+  with_files("send | * | sends\nsendd | * | edits\nsendd yeet line yeet | * | deletes", () => {
     expect run_command(everything) == CommandResult { exit_code: 1, stdout }
     write_file("mine", "sendd s eh n d\nyeet y iy t")
     expect run_command("{everything} -p mine").stdout
@@ -188,7 +191,7 @@ test "a word with no pronunciation is unchecked until a list has it" with scenar
 
 test "a word matches in any case, however its accents were typed, but not without them"
     with scenarios {
-  with_commands("RE\u{301}SUME\u{301} | * | edits\nrésumé | * | edits\nresume | * | edits", () => {
+  with_files("RE\u{301}SUME\u{301} | * | edits\nrésumé | * | edits\nresume | * | edits", () => {
     write_file("mine", "Résumé R EH Z AH M EY")
     stdout = run_command("{everything} -p mine").stdout
     expect stdout.contains("\"resume\" has no pronunciation")
@@ -197,7 +200,7 @@ test "a word matches in any case, however its accents were typed, but not withou
 }
 
 test "a control character in the input doesn't reach the terminal" with scenarios {
-  with_commands("a\u{1b} | * | edits\nred | b\u{1b} | edits\nread | * | edits", () => {
+  with_files("a\u{1b} | * | edits\nred | b\u{1b} | edits\nread | * | edits", () => {
     stdout = run_command(everything).stdout
     expect stdout.contains("\"a\u{fffd}\" has no") and stdout.contains(" in b\u{fffd},")
     expect not stdout.contains("\u{1b}")
@@ -205,7 +208,7 @@ test "a control character in the input doesn't reach the terminal" with scenario
 }
 
 test "a sound that's only in the costs gets a warning" with scenarios {
-  with_commands("send | * | sends", () => {
+  with_files("send | * | sends", () => {
     write_file("costs", "M NG 0.3\nM N 0.3\nzh - 0.5")
     expect run_command(everything) == CommandResult {
       stdout: "0 collisions among 1 checked command, with 0 unchecked.\n",
@@ -219,7 +222,7 @@ fn refusal(message: Str) -> CommandResult {
 }
 
 test "bad input is refused, with its file and line" with scenarios {
-  with_commands("send | * | sends", () => {
+  with_files("send | * | sends", () => {
     write_file("bad", "# a comment\nsend\n")
     expect run_command("bad -p words -c costs") == refusal(
       "bad: line 2: expected a phrase, its applications and its effect, as in: undo | * | edits"
@@ -241,7 +244,7 @@ fn unaccepted(file: Str, line_number: Int, sound: Str) -> CommandResult {
 
 test "a mistyped sound in a pronunciation is refused, so its collision isn't lost" with scenarios {
   (sounds, slip) = each(("JHH EH T", "JHH"), ("JH EH T# mine", "T#"), ("1.0 JH EH T", "1.0"))
-  with_commands("git | * | sends\njet | * | harmless\n", () => {
+  with_files("git | * | sends\njet | * | harmless\n", () => {
     write_file("words", "jet JH EH1 T\ngit {sounds}\n")
     write_file("costs", "")
     expect run_command("{everything} -d 0.5") == unaccepted("words", 2, slip)
@@ -249,7 +252,7 @@ test "a mistyped sound in a pronunciation is refused, so its collision isn't los
 }
 
 test "so is one in the costs" with scenarios {
-  with_commands("send | mail | sends\nsent | * | harmless\n", () => {
+  with_files("send | mail | sends\nsent | * | harmless\n", () => {
     write_file("words", "send S EH1 N D\nsent S EH1 N T\n")
     write_file("costs", "T DD 0.3\n")
     expect run_command("{everything} -d 0.5") == unaccepted("costs", 1, "DD")
@@ -258,7 +261,7 @@ test "so is one in the costs" with scenarios {
 
 // Runs a test on a machine whose sounds are written in IPA.
 fn with_ipa(sounds: [u8], scene: fn()) {
-  with_commands("send | * | sends\nsent | * | harmless\n", () => {
+  with_files("send | * | sends\nsent | * | harmless\n", () => {
     write_file("words", "send s ɛ n d\nsent s ɛ n t\n")
     write_file("costs", "t d 0.3\n")
     write_file("sounds", sounds)
@@ -330,7 +333,7 @@ test "two listed sounds that differ only in case are refused, and not merged" wi
     ("sip s I p\nship S I p\n", "s S I p\n", "line 1: the sounds s and S"),
     ("sip s I1 p\nship sh I1 p\n", "s sh p I1\ni0\n", "line 2: the sounds I1 and i0"),
   )
-  with_commands("sip | * | harmless\nship | * | sends\n", () => {
+  with_files("sip | * | harmless\nship | * | sends\n", () => {
     write_file("words", words)
     write_file("costs", "")
     write_file("sounds", sounds)
@@ -351,7 +354,7 @@ test "a sound may be listed again, and its case doesn't matter in the other file
     1 collision among 2 checked commands, with 0 unchecked.
 
     """
-  with_commands("sip | * | harmless\nship | * | sends\n", () => {
+  with_files("sip | * | harmless\nship | * | sends\n", () => {
     write_file("words", "sip S ih1 p\nship Sh IH0 P\n")
     write_file("costs", "s SH 0.4\n")
     write_file("sounds", "s sh p s  # S is only in this comment\nih ih0 ih1\n")
@@ -366,7 +369,7 @@ fn undeclared(line_number: Int, name: Str) -> CommandResult {
 const not_an_application = "everywhere isn't an application: a command has * for all of them"
 
 test "a mistyped application is refused, if the applications are declared" with scenarios {
-  with_commands("applications: mail, chat\nsend | mail | sends\nsent | mial | harmless\n", () => {
+  with_files("applications: mail, chat\nsend | mail | sends\nsent | mial | harmless\n", () => {
     write_file("words", "send S EH1 N D\nsent S EH1 N T\n")
     write_file("costs", "T D 0.3\n")
     expect run_command(everything) == undeclared(3, "mial")
@@ -374,7 +377,7 @@ test "a mistyped application is refused, if the applications are declared" with 
 }
 
 test "everywhere isn't taken for one more application" with scenarios {
-  with_commands("send | mail | sends\nsent | everywhere | harmless\n", () => {
+  with_files("send | mail | sends\nsent | everywhere | harmless\n", () => {
     write_file("words", "send S EH1 N D\nsent S EH1 N T\n")
     write_file("costs", "T D 0.3\n")
     expect run_command(everything) == refusal("commands: line 2: {not_an_application}")
@@ -384,7 +387,7 @@ test "everywhere isn't taken for one more application" with scenarios {
 fn no_commands() -> CommandResult { refusal("commands: there are no commands") }
 
 test "a file with no commands isn't all clear" with scenarios {
-  with_commands(
+  with_files(
     each("# nothing yet\n", "", " \n\n", "applications: mail\n# send | mail | sends"),
     () => { expect run_command(everything) == no_commands() },
   )
@@ -400,13 +403,13 @@ test "a file whose commands are all unchecked is still reported" with scenarios 
     0 collisions among 0 checked commands, with 1 unchecked.
 
     """
-  with_commands("yeet | * | deletes", () => {
+  with_files("yeet | * | deletes", () => {
     expect run_command(everything) == CommandResult { exit_code: 1, stdout }
   })
 }
 
 test "a list in Latin-1 is refused, so its pronunciations aren't lost" with scenarios {
-  with_commands("café | * | sends\ncopy | * | harmless", () => {
+  with_files("café | * | sends\ncopy | * | harmless", () => {
     write_file("more", "café K AE F EY\ncopy K AA P IY")
     write_file("mine", concat(["caf", [0xe9], " K AA P IY"]))
     expect run_command("{everything} -p more -p mine")
@@ -415,20 +418,20 @@ test "a list in Latin-1 is refused, so its pronunciations aren't lost" with scen
 }
 
 test "a byte-order mark between two joined lists doesn't hide a collision" with scenarios {
-  with_commands("lime | * | deletes\nred | * | harmless", () => {
+  with_files("lime | * | deletes\nred | * | harmless", () => {
     write_file("words", "{pronunciations}\n\u{feff}lime R EH D")
     expect run_command(everything).stdout.contains("\"red\" everywhere, at distance 0.00")
   })
 }
 
 test "nor does a zero-width space in an application's name" with scenarios {
-  with_commands("write | mail\u{200b} | sends\nright | mail | harmless", () => {
+  with_files("write | mail\u{200b} | sends\nright | mail | harmless", () => {
     expect run_command(everything).stdout.contains("\"right\" in mail, at distance 0.00")
   })
 }
 
 test "commands whose lines end in CR alone aren't taken for one long comment" with scenarios {
-  with_commands("# mine\rwrite | * | sends\rright | * | harmless\r", () => {
+  with_files("# mine\rwrite | * | sends\rright | * | harmless\r", () => {
     expect run_command(everything) == refusal("commands: line 1: lines have to end in LF or CR LF")
   })
 }
@@ -440,7 +443,7 @@ test "in every file, any other line break is refused unless it hides nothing" wi
   (file, line) =
     each(("commands", "lime | * | sends"), ("words", "lime L AY M"), ("costs", "M N 0.3"))
   odd = each(odd_breaks)
-  with_commands("lime | * | sends", () => {
+  with_files("lime | * | sends", () => {
     write_file(file, "{line}\n")
     expected = run_command(everything)
     expect expected.exit_code == 0
@@ -455,7 +458,7 @@ test "in every file, any other line break is refused unless it hides nothing" wi
 }
 
 test "a second file of costs doesn't silently replace the first" with scenarios {
-  with_commands("line | * | deletes\nlime | * | harmless", () => {
+  with_files("line | * | deletes\nlime | * | harmless", () => {
     write_file("mine", "T D 0.3")
     expect run_command("{everything} -c mine -d 0.5")
       == refusal("--costs was given twice (see --help)")
@@ -463,7 +466,7 @@ test "a second file of costs doesn't silently replace the first" with scenarios 
 }
 
 test "a reader that goes away ends the tool with 141" with scenarios {
-  with_commands("send | * | sends", () => {
+  with_files("send | * | sends", () => {
     process = start_command(everything)
     process.close_output()
     expect process.wait_for_exit(1m) == 141
@@ -484,12 +487,8 @@ const with_known = "{everything} -d 0.6 -k known"
 // Runs a test on a machine where `small_set` has three collisions: send with end at 0.60, align
 // with a + line at 0, and align with line at 0.40.
 fn with_judgments(list: Str, judged: Str?, scene: fn()) {
-  with_commands(list, () => {
-    write_file("words", "{pronunciations}\nup AH1 P\nupup AH1 P AH1 P\n")
-    write_file("costs", "S - 0.6\nAH - 0.4\n")
-    if judged is some(text) { write_file("known", text) }
-    scene()
-  })
+  words = "{pronunciations}\nup AH1 P\nupup AH1 P AH1 P\n"
+  with_files(list, words, "S - 0.6\nAH - 0.4\n", judged, scene)
 }
 
 test "judged collisions are hidden, and a line that no command fits gets a warning" with scenarios {
@@ -942,7 +941,7 @@ test "if the disk stops syncing, a change is left only where the message says so
     scenarios.set_disk_fault(:error_after(good_syncs), optional: true)
     outcome = run_command("{with_known} -r 1")
     expect outcome.exit_code == exit_code and outcome.stdout.is_empty() == (exit_code == 3)
-    expect outcome.stderr.contains("it may have the new lines") == is_warned
+    expect warns_of_lines(outcome) == is_warned
     if is_changed {
       expect read_file("known") == after
     } else {
@@ -968,13 +967,14 @@ test "so it is whichever one step of a save fails" with scenarios {
 // A run with -r makes fewer than this, even if its save fails.
 const file_operation_limit = 50
 
-// Runs -r 1, and holds it up before one of its file operations while `meanwhile` runs. If it ends
-// before that operation, `meanwhile` runs afterward.
-fn remember_beside<T>(held_up_at: Int, meanwhile: concurrent fn() -> T) -> (CommandResult, T) {
+// Runs -r with this list, and holds it up before each of its file operations in turn while
+// `meanwhile` runs. If it ends before that operation, `meanwhile` runs afterward.
+fn remember_beside<T>(list: Str, meanwhile: concurrent fn() -> T) -> (CommandResult, T) {
+  held_up_at = each(1..=file_operation_limit)
   (outcome, other) = sim.pause_at_file_operation(
     held_up_at,
     200ms,
-    () => run_command("{with_known} -r 1"),
+    () => run_command("{with_known} -r {list}"),
     _ => meanwhile(),
   )
 
@@ -997,13 +997,13 @@ fn is_still_linked() -> Bool {
 }
 
 fn warns_of_lines(outcome: CommandResult) -> Bool {
-  outcome.stderr.contains("may have the new lines")
+  outcome.stderr.contains("it may have the new lines")
 }
 
 test "a save that fails late doesn't erase what another run has saved since" with scenarios {
   with_judgments(small_set, "# x\n", () => {
     scenarios.set_disk_fault(:error_after(1), optional: true)
-    (_, other) = remember_beside(each(1..=file_operation_limit), () => {
+    (_, other) = remember_beside("1", () => {
       scenarios.set_disk_fault(:ok)
       run_command("{with_known} -r minor")
     })
@@ -1027,7 +1027,7 @@ test "nor does it remove a link to a file that wasn't there yet" with scenarios 
 test "nor does it keep its line without saying so, if an editor has added another" with scenarios {
   with_judgments(small_set, "# x\n", () => {
     scenarios.set_disk_fault(:error_after(1))
-    (outcome, _) = remember_beside(each(1..=file_operation_limit), () => add_note("known"))
+    (outcome, _) = remember_beside("1", () => add_note("known"))
     expect outcome.exit_code == 3 and outcome.stdout == ""
     expect read_file("known") == "# x\n# note\n" or warns_of_lines(outcome)
   })
@@ -1067,7 +1067,7 @@ test "wherever a save fails and another run cuts in, both tell the truth, and a 
   set_time_limit(120s)
   with_each_known_file(path => {
     fail_change(each(0..=change_limit))
-    (outcome, process) = remember_beside(each(1..=file_operation_limit), () => {
+    (outcome, process) = remember_beside("1", () => {
       started = start_command("{with_known} -r minor")
       _ = started.wait_for_exit(100ms)  // It may have to wait until the first run goes on.
       started
@@ -1085,7 +1085,7 @@ test "and so it is when an editor cuts in" with scenarios {
   with_each_known_file(path => {
     step = each(0..=change_limit)
     fail_change(step)
-    (outcome, _) = remember_beside(each(1..=file_operation_limit), () => add_note(path))
+    (outcome, _) = remember_beside("1", () => add_note(path))
     if step == change_limit { expect outcome.exit_code == 1 }
     expect_truth_about(send_line, outcome, path)
   })
@@ -1110,13 +1110,7 @@ test "and when the disk stops working altogether, so that the file can't be read
 test "a failed save that had nothing to add doesn't warn of new lines" with scenarios {
   with_judgments(small_set, align_lines, () => {
     scenarios.set_disk_fault(:error)
-    (outcome, _) = sim.pause_at_file_operation(
-      each(1..=file_operation_limit),
-      200ms,
-      () => run_command("{with_known} -r minor"),
-      _ => add_note("known"),
-    )
-
+    (outcome, _) = remember_beside("minor", () => add_note("known"))
     expect outcome.exit_code == 3 and outcome.stdout == "" and not warns_of_lines(outcome)
   })
 }
@@ -1161,12 +1155,7 @@ const example_costs: [u8] = embed "../examples/costs.txt"
 const example_report: [u8] = embed "../examples/report.txt"
 
 test "the README's example" with scenarios {
-  files: [(Str, [u8])] = [
-    ("commands", example_commands),
-    ("words", example_pronunciations),
-    ("costs", example_costs),
-  ]
-  scenarios.run(main, autostart: false, files: files, () => {
+  with_files(example_commands, example_pronunciations, example_costs, () => {
     expect run_command("{everything} -d 0.6")
       == CommandResult { exit_code: 1, stdout: example_report.utf8_lossy() }
   })
@@ -1453,31 +1442,25 @@ fn World.expect_report(self, outcome: CommandResult) {
   expect outcome.stderr == @warnings()
 }
 
-fn World.with_files(self, scene: fn()) {
-  files: [(Str, [u8])] = [
-    ("commands", @commands_file()),
-    ("words", @words_file()),
-    ("costs", @prices.file()),
-    ("known", @known_file()),
-  ]
-  scenarios.run(main, autostart: false, files: files, scene)
+fn World.with_its_files(self, scene: fn()) {
+  with_files(@commands_file(), @words_file(), @prices.file(), @known_file(), scene)
 }
+
+fn World.arguments(self) -> Text { "{everything} -d {model.decimal(@limit)}" }
 
 test "every line of the report agrees with the model" (seed: u64) with scenarios {
   set_time_limit(120s)
   var rng = random.new(seed)
   world = draw_world(edit rng)
-  world.with_files(() => {
-    world.expect_report(run_command("{everything} -d {model.decimal(world.limit)}"))
-  })
+  world.with_its_files(() => { world.expect_report(run_command(world.arguments())) })
 }
 
 test "so it does with a known file" (seed: u64) with scenarios {
   set_time_limit(120s)
   var rng = random.new(seed), world = draw_world(edit rng)
   world.judged = world.draw_judged(edit rng)
-  world.with_files(() => {
-    world.expect_report(run_command("{everything} -d {model.decimal(world.limit)} -k known"))
+  world.with_its_files(() => {
+    world.expect_report(run_command("{world.arguments()} -k known"))
   })
 }
 
@@ -1543,8 +1526,8 @@ test "-r writes the model's lines, and reports as the next run does" (seed: u64)
   expect chosen.all(finding => after.hides(finding))
   expect before.findings().all(finding => after.hides(finding) or not before.hides(finding))
 
-  arguments = "{everything} -d {model.decimal(before.limit)} -k known"
-  before.with_files(() => {
+  arguments = "{before.arguments()} -k known"
+  before.with_its_files(() => {
     remembering = run_command("{arguments} -r {list}")
     expect read_file("known") == after.known_file()
     next = run_command(arguments)
@@ -1571,10 +1554,10 @@ test "files that look the same give the same report" (seed: u64) with scenarios 
   set_time_limit(120s)
   var rng = random.new(seed)
   world = draw_world(edit rng)
-  with_commands(sprinkle_invisible(world.commands_file(), edit rng), () => {
+  with_files(sprinkle_invisible(world.commands_file(), edit rng), () => {
     write_file("words", sprinkle_invisible(";;;\n{world.words_file()}", edit rng))
     write_file("costs", sprinkle_invisible("# guesses\n{world.prices.file()}", edit rng))
-    world.expect_report(run_command("{everything} -d {model.decimal(world.limit)}"))
+    world.expect_report(run_command(world.arguments()))
   })
 }
 
@@ -1633,7 +1616,7 @@ test "wherever a sound is written, there's a report only if it's an accepted one
     ("costs", "OY {written} 0.5"),
   ]
 
-  with_commands(
+  with_files(
     world.commands_file(),
     () => for (file, line) in places {
       if file == "costs" and sound == "OY" { continue }  // It can't be confused with itself.
@@ -1647,7 +1630,7 @@ test "wherever a sound is written, there's a report only if it's an accepted one
       (changed, line_number) = insert_line(original, line, edit rng)
       write_file(file, changed)
 
-      outcome = run_command("{everything} -p more -d {model.decimal(world.limit)}")
+      outcome = run_command("{world.arguments()} -p more")
       if world.lines.is_empty() or cmudict_sounds.words().has(sound) {
         world.expect_report(outcome)
       } else {
@@ -1678,10 +1661,8 @@ test "with a declaration, there's a report only if it has every application that
   names: List<Text> = ["editor", "mail", "shell", "mial", "edit", "shells"]
   world.declared = names.filter(_ => rng.below(5) > 0) + ["unused"]
   rng.shuffle(edit world.declared)
-  with_commands(world.commands_file(), () => {
-    write_file("words", world.words_file())
-    write_file("costs", world.prices.file())
-    outcome = run_command("{everything} -d {model.decimal(world.limit)}")
+  world.with_its_files(() => {
+    outcome = run_command(world.arguments())
     if world.first_undeclared() is some((line_number, name)) {
       expect outcome == undeclared(line_number, name)
     } else {
@@ -1706,7 +1687,7 @@ test "everywhere is refused in any case, at any place in any list" (
     "applications: editor, mail, shell\nsend | {list} | sends",
     "# mine\napplications: {list}\nsend | * | sends",
   ]
-  with_commands(
+  with_files(
     "",
     () => for file in files {
       write_file("commands", file)
