@@ -23,7 +23,7 @@ test "a line that can't be a command is refused" {
   expect parse_line(concat([[0xff], " | * | edits"]), 1) fails :not_utf8
 }
 
-fn listing_of(file: Str) -> Listing {
+pub fn listing_of(file: Str) -> Listing {
   var listing = Listing.new()
   for at, line in file.lines() { listing.add_line(line, at + 1) }
   listing

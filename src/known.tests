@@ -1,8 +1,4 @@
-fn listing_of(file: Str) -> Listing {
-  var listing = Listing.new()
-  for at, line in file.lines() { listing.add_line(line, at + 1) }
-  listing
-}
+import ./commands { listing_of }
 
 const mail = "send it | mail | sends\nend | * | harmless"
 

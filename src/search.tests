@@ -1,18 +1,15 @@
 import random
-import ./commands
 import ./costs { Hundredths }
-import ./lexicon { Lexicon }
 import ./model { Entry, Finding, Prices, sample_prices }
 import ./sounds { Alphabet }
-import ./vocabulary
+import ./vocabulary { spoken_of }
 
 type Entries = List<Entry> where it.size <= 6
 type Limit = Int where 0 <= it <= 300
 
 // Writes the entries out as the lines of the three files, and searches those.
 fn findings(entries: [Entry], limit: Int, prices: Prices = sample_prices) -> List<Finding> {
-  var alphabet = Alphabet.new(), costs = Costs.new(), words = Lexicon.new()
-  var listing = commands.Listing.new()
+  var alphabet = Alphabet.new(), costs = Costs.new(), list = "", words = ""
   for line in prices.file().lines() { costs.add_line(line, edit alphabet) }
   for at, entry in entries {
     var phrase = ""
@@ -20,17 +17,18 @@ fn findings(entries: [Entry], limit: Int, prices: Prices = sample_prices) -> Lis
       spelling = "word-{at}-{position}"
       phrase.add(" {spelling}")
       for way in ways {
-        words.add_line("{spelling} {way.map(phone => phone.name).join(" ")}", edit alphabet)
+        words.add("{spelling} {way.map(phone => phone.name).join(" ")}\n")
       }
     }
 
-    line = "{phrase} | {entry.place.written} | {entry.effect.name}"
-    listing.add_line(line, at)
+    list.add("{phrase} | {entry.place.written} | {entry.effect.name}\n")
   }
 
-  spoken = vocabulary.pronounce(listing.commands, words).spoken
-  find_collisions(spoken, costs, Distance(Hundredths.units(limit)))
-    .map(collision => (Int(collision.damage()), collision.distance.units, collision.line_numbers()))
+  spoken = spoken_of(list, words, edit alphabet)
+  find_collisions(spoken, costs, Distance(Hundredths.units(limit))).map(collision => {
+    positions = collision.line_numbers().map(number => number - 1)
+    (Int(collision.damage()), collision.distance.units, positions)
+  })
 }
 
 test "finds and ranks just what trying every combination does" (
@@ -111,16 +109,12 @@ test "a pair may be one command twice, and may break inside a word's second pron
 }
 
 test "phrases that many applications repeat aren't joined across applications" {
-  var alphabet = Alphabet.new(), words = Lexicon.new(), listing = commands.Listing.new()
-  for line in ["go G OW", "up AH P"] { words.add_line(line, edit alphabet) }
+  var alphabet = Alphabet.new(), list = ""
   for application in 0..20 {
-    for phrase in ["go up", "go", "up"] {
-      line = "{phrase} | app{application} | harmless"
-      listing.add_line(line, listing.commands.size)
-    }
+    for phrase in ["go up", "go", "up"] { list.add("{phrase} | app{application} | harmless\n") }
   }
 
-  spoken = vocabulary.pronounce(listing.commands, words).spoken
+  spoken = spoken_of(list, "go G OW\nup AH P", edit alphabet)
   forward = spoken.map(one => one.lattice)
   backward = forward.map(lattice => lattice.reversed())
   expect candidates(0, spoken, forward, backward, Costs.new(), 0).size == 1

@@ -1,9 +1,7 @@
-import ./commands { Listing }
 import ./costs { Costs }
-import ./lexicon { Lexicon }
 import ./search
 import ./sounds { Alphabet }
-import ./vocabulary
+import ./vocabulary { spoken_of }
 
 expect parse("2,4-6,minor,3-3") == [:numbers(2, 2), :numbers(4, 6), :minor, :numbers(3, 3)]
 expect parse("1,6-4") fails :backward(6, 4)
@@ -15,14 +13,12 @@ test "anything else is malformed" {
 
 // The numbers that `list` chooses, in a report that has one collision for each of `effects`.
 fn numbers_chosen(list: Str, effects: [Str]) -> List<Int> {
-  var alphabet = Alphabet.new(), words = Lexicon.new(), listing = Listing.new()
-  words.add_line("up AH P", edit alphabet)
+  var alphabet = Alphabet.new(), file = ""
   for at, effect in effects {
-    listing.add_line("up | app{at} | harmless", 2 * at)
-    listing.add_line("up | app{at} | {effect}", 2 * at + 1)
+    file.add("up | app{at} | harmless\nup | app{at} | {effect}\n")
   }
 
-  spoken = vocabulary.pronounce(listing.commands, words).spoken
+  spoken = spoken_of(file, "up AH P", edit alphabet)
   choose(parse(list), search.find_collisions(spoken, Costs.new(), 0)).map(at => at + 1)
 }
 
