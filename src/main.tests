@@ -1231,19 +1231,19 @@ fn World.findings(self) -> List<Finding> {
   })
 
   model.findings(entries, @prices)
-    .filter(finding => finding.1 <= @limit)
-    .map(((rank, distance, positions)) => (rank, distance, positions.map(at => checked[at])))
+    .filter(finding => finding.hundredths <= @limit)
+    .map(finding => Finding { ..finding, positions: finding.positions.map(at => checked[at]) })
 }
 
 fn World.label(self, at: Int) -> Text { "line {@line_number(at)}, {@lines[at].effect.name}" }
 
 fn World.phrases_of(self, finding: Finding) -> List<Text> {
-  finding.2.map(at => @lines[at].spelling())
+  finding.positions.map(at => @lines[at].spelling())
 }
 
 // Returns none for everywhere.
 fn World.applications_of(self, finding: Finding) -> List<model.Application>? {
-  involved = finding.2.map(at => @lines[at])
+  involved = finding.positions.map(at => @lines[at])
   if involved.all(line => line.place == :anywhere) { return none }
   model.Application.all.filter(one => involved.all(line => line.place.applications.has(one)))
 }
@@ -1256,7 +1256,7 @@ fn World.title(self, finding: Finding) -> Text {
     "everywhere"
   }
 
-  "{phrases[0]} sounds like {phrases[1..].join(" + ")} {place}, at distance {model.decimal(finding.1)}"
+  "{phrases[0]} sounds like {phrases[1..].join(" + ")} {place}, at distance {model.decimal(finding.hundredths)}"
 }
 
 fn Judged.line(self) -> Text {
@@ -1294,8 +1294,8 @@ table allows(judged: Effect, effect: Effect) -> Bool {
 fn World.hides(self, finding: Finding) -> Bool {
   @lines_matching(finding).any(judged => {
     is_named = names_all(judged.applications, @applications_of(finding))
-    is_allowed = finding.2.all(at => allows(judged.effect, @lines[at].effect))
-    is_named and is_allowed and finding.1 >= judged.hundredths
+    is_allowed = finding.positions.all(at => allows(judged.effect, @lines[at].effect))
+    is_named and is_allowed and finding.hundredths >= judged.hundredths
   })
 }
 
@@ -1314,13 +1314,13 @@ fn World.warnings(self) -> Text {
 
 // The line that -r should write.
 fn World.judgment_of(self, finding: Finding) -> Judged {
-  effects = finding.2.map(at => @lines[at].effect)
+  effects = finding.positions.map(at => @lines[at].effect)
   in_order: List<Effect> = [:deletes, :sends, :edits, :harmless]
   Judged {
     phrases: @phrases_of(finding),
     applications: @applications_of(finding),
     effect: in_order.filter(effect => effects.has(effect))[0],
-    hundredths: finding.1,
+    hundredths: finding.hundredths,
   }
 }
 
@@ -1366,8 +1366,8 @@ fn World.read_sounds(self, row: Str, positions: [Int]) -> List<Phone?> {
 
 // Two alignments may tie, so this accepts any that's real and adds up to the distance.
 fn World.expect_alignment(self, rows: [Str], finding: Finding) {
-  said = @read_sounds(rows[0], finding.2[..1])
-  heard = @read_sounds(rows[1], finding.2[1..])
+  said = @read_sounds(rows[0], finding.positions[..1])
+  heard = @read_sounds(rows[1], finding.positions[1..])
   expect said.size == heard.size
   var paid = List<Int>()
   for at, sound in said {
@@ -1375,7 +1375,7 @@ fn World.expect_alignment(self, rows: [Str], finding: Finding) {
     if sound != heard[at] { paid.push(@prices.between(sound, heard[at])) }
   }
 
-  expect paid.sum() == finding.1
+  expect paid.sum() == finding.hundredths
   cells = paid.map(price => model.decimal(price).without_trailing_zeros())
   expect rows[2..].map(row => row.words().list().join(" "))
     == if paid.is_empty() { [] } else { ["cost {cells.join(" ")}"] }
@@ -1417,7 +1417,7 @@ fn World.expect_report(self, outcome: CommandResult) {
   paragraphs = outcome.stdout.split_text("\n\n").list()
   var next = 0, number = 0
   for rank, heading in ["COULD DELETE OR SEND SOMETHING", "COULD EDIT SOMETHING", "HARMLESS"] {
-    section = findings.filter(finding => finding.0 == rank)
+    section = findings.filter(finding => finding.rank == rank)
     if section.is_empty() { continue }
     expect paragraphs[next] == heading
     next += 1
@@ -1471,7 +1471,7 @@ fn draw_list(shown: [Finding], edit rng: Rng) -> (Text, List<Finding>) {
     if shown.is_empty() or rng.below(4) == 0 {
       items.push("minor")
       for at, finding in shown {
-        if finding.0 > 0 { is_chosen[at] = true }
+        if finding.rank > 0 { is_chosen[at] = true }
       }
     } else {
       first = rng.below(shown.size)

@@ -137,8 +137,14 @@ pub table Place | written: Str    | applications: List<Application> {
 
 pub data Entry { words: Phrase, place: Place, effect: Effect }
 
-// A collision's rank, its distance in hundredths, and its commands' positions in the list.
-pub type Finding = (Int, Int, List<Int>)
+// A collision. These sort in the report's order.
+pub data Finding {
+  rank: Int,             // as `rank_of` gives it
+  hundredths: Int,       // the distance
+  positions: List<Int>,  // those of its commands in the list
+}
+
+Finding is Ordered
 
 // The first of `positions` is compared with the rest.
 fn finding(entries: [Entry], positions: List<Int>, prices: Prices) -> Finding? {
@@ -148,8 +154,8 @@ fn finding(entries: [Entry], positions: List<Int>, prices: Prices) -> Finding? {
   }
 
   rest = involved[1..].flat_map(entry => entry.words)
-  distance = hundredths_between(involved[0].words, rest, prices)
-  (rank_of(involved.map(entry => entry.effect)), distance, positions)
+  hundredths = hundredths_between(involved[0].words, rest, prices)
+  Finding { rank: rank_of(involved.map(entry => entry.effect)), hundredths, positions }
 }
 
 pub fn rank_of(effects: [Effect]) -> Int {

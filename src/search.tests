@@ -27,7 +27,7 @@ fn findings(entries: [Entry], limit: Int, prices: Prices = sample_prices) -> Lis
   spoken = spoken_of(list, words, edit alphabet)
   find_collisions(spoken, costs, Distance(Hundredths.units(limit))).map(collision => {
     positions = collision.line_numbers().map(number => number - 1)
-    (Int(collision.damage()), collision.distance.units, positions)
+    Finding { rank: Int(collision.damage()), hundredths: collision.distance.units, positions }
   })
 }
 
@@ -38,15 +38,19 @@ test "finds and ranks just what trying every combination does" (
 ) {
   set_time_limit(120s)
   expected = model.findings(entries, prices)
-  expect findings(entries, limit, prices) == expected.filter(finding => finding.1 <= limit)
+  expect findings(entries, limit, prices) == expected.filter(finding => finding.hundredths <= limit)
 }
 
 // The search gives up on a phrase as soon as it can, so it's likeliest to miss a collision that's
 // just at the limit. Generated limits seldom land there.
 fn expect_each_at_its_distance(entries: [Entry], prices: Prices) {
   expected = model.findings(entries, prices)
-  for limit in Set.of(expected.flat_map(finding => [finding.1, max(finding.1 - 1, 0)])) {
-    expect findings(entries, limit, prices) == expected.filter(finding => finding.1 <= limit)
+  for limit in Set.of(expected.flat_map(finding => [
+    finding.hundredths,
+    max(finding.hundredths - 1, 0),
+  ])) {
+    expect findings(entries, limit, prices)
+      == expected.filter(finding => finding.hundredths <= limit)
   }
 }
 
@@ -74,8 +78,10 @@ test "a mistake that costs nothing doesn't hide a collision, even at a limit of 
     Entry { words: [[[:t, :t]], [[:t]], [[:n]]], place: :anywhere, effect: :harmless },
     Entry { words: [[[:t]]], place: :anywhere, effect: :harmless },
   ]
-  expect findings(entries, 0, Prices { m_n: 0, t: 0 }) == [(2, 0, [0, 1, 1])]
-  expect findings(entries, 0, Prices { m_n: 0, m: 0, t: 0 }).has((2, 0, [0, 2]))
+  expect findings(entries, 0, Prices { m_n: 0, t: 0 })
+    == [Finding { rank: 2, hundredths: 0, positions: [0, 1, 1] }]
+  expect findings(entries, 0, Prices { m_n: 0, m: 0, t: 0 })
+    .has(Finding { rank: 2, hundredths: 0, positions: [0, 2] })
 }
 
 test "a distant collision that could delete or send comes before an exact harmless one" {
@@ -85,8 +91,11 @@ test "a distant collision that could delete or send comes before an exact harmle
     Entry { words: [[[:m, :m, :m]]], place: :anywhere, effect: :harmless },
     Entry { words: [[[:m, :m, :n]]], place: :anywhere, effect: each(:deletes, :sends) },
   ]
-  expect findings(entries, 30) == [(0, 30, [2, 3]), (2, 0, [0, 1])]
-  expect findings(entries, 29) == [(2, 0, [0, 1])]
+  expect findings(entries, 30) == [
+    Finding { rank: 0, hundredths: 30, positions: [2, 3] },
+    Finding { rank: 2, hundredths: 0, positions: [0, 1] },
+  ]
+  expect findings(entries, 29) == [Finding { rank: 2, hundredths: 0, positions: [0, 1] }]
 }
 
 test "a pair needs one application that has all three commands" {
@@ -97,7 +106,7 @@ test "a pair needs one application that has all three commands" {
   ]
   expect findings(entries, 0) == []
   entries[2].place = :editor
-  expect findings(entries, 0) == [(0, 0, [0, 1, 2])]
+  expect findings(entries, 0) == [Finding { rank: 0, hundredths: 0, positions: [0, 1, 2] }]
 }
 
 test "a pair may be one command twice, and may break inside a word's second pronunciation" {
@@ -105,7 +114,7 @@ test "a pair may be one command twice, and may break inside a word's second pron
     Entry { words: [[[:m]], [[:n, :n, :n], [:t, :m, :t]]], place: :anywhere, effect: :edits },
     Entry { words: [[[:m, :t]]], place: :anywhere, effect: :harmless },
   ]
-  expect findings(entries, 0) == [(1, 0, [0, 1, 1])]
+  expect findings(entries, 0) == [Finding { rank: 1, hundredths: 0, positions: [0, 1, 1] }]
 }
 
 test "phrases that many applications repeat aren't joined across applications" {
