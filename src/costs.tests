@@ -12,7 +12,7 @@ test "a listed cost holds in both directions" {
   expect cost_in(sample, "AO", "AA") == 0
 }
 
-test "any other mistake costs 1, and the right sound costs nothing" {
+test "a mistake that isn't listed costs 1, and the right sound costs nothing" {
   expect cost_in(sample, "M", each("T", "Z", "-")) == 1
   expect cost_in(sample, "Z", "M") == 1
   expect cost_in(sample, "Z", "Z") == 0

@@ -16,14 +16,14 @@ test "a line gives two or three phrases, their applications, an effect and a dis
 
 expect parse_line(each("", " \t", "# send | end | * | sends | 0.60")) is none
 
-test "the distance is written as for -d" {
+test "a judgment's distance is written as for -d" {
   expect parse_line("a | b | * | edits | {each("1.5", "1.500", "+1.5", "15e-1")}")?.distance == 1.5
   expect parse_line(
     "a | b | * | edits | {each("", "-0.1", "0.605", "0,6", "near")}"
   ) fails :bad_distance
 }
 
-test "anything else is a bad line" {
+test "a line that can't be a judgment is refused" {
   expect parse_line(
     each(
       "applications: mail",
@@ -62,7 +62,7 @@ test "a judgment includes those with its phrases that agree to no more than it d
   expect judgment.includes(judgment_of(within))
 }
 
-test "but not one that has other phrases, or is wider, more damaging or closer" {
+test "a judgment doesn't include one that has other phrases, or is wider, more damaging or closer" {
   judgment = judgment_of("align | a | line | chat, mail | edits | 0.60")
   beyond = each(
     "align | line | a | chat, mail | edits | 0.60",

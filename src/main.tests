@@ -251,7 +251,7 @@ test "a mistyped sound in a pronunciation is refused, so its collision isn't los
   })
 }
 
-test "so is one in the costs" with scenarios {
+test "a mistyped sound in the costs is refused, so its collision isn't lost" with scenarios {
   with_files("send | mail | sends\nsent | * | harmless\n", () => {
     write_file("words", "send S EH1 N D\nsent S EH1 N T\n")
     write_file("costs", "T DD 0.3\n")
@@ -424,7 +424,7 @@ test "a byte-order mark between two joined lists doesn't hide a collision" with 
   })
 }
 
-test "nor does a zero-width space in an application's name" with scenarios {
+test "a zero-width space in an application's name doesn't hide a collision" with scenarios {
   with_files("write | mail\u{200b} | sends\nright | mail | harmless", () => {
     expect run_command(everything).stdout.contains("\"right\" in mail, at distance 0.00")
   })
@@ -439,7 +439,8 @@ test "commands whose lines end in CR alone aren't taken for one long comment" wi
 // Unicode's other line breaks: CR, vertical tab, form feed, next line, and the two separators.
 const odd_breaks = ['\r', '\u{b}', '\u{c}', '\u{85}', '\u{2028}', '\u{2029}']
 
-test "in every file, any other line break is refused unless it hides nothing" with scenarios {
+test "in every file, a line break other than LF or CR LF is refused unless it hides nothing"
+    with scenarios {
   (file, line) =
     each(("commands", "lime | * | sends"), ("words", "lime L AY M"), ("costs", "M N 0.3"))
   odd = each(odd_breaks)
@@ -950,7 +951,8 @@ test "if the disk stops syncing, a change is left only where the message says so
   })
 }
 
-test "so it is whichever one step of a save fails" with scenarios {
+test "whichever step of a save fails, a change is left only where the message says so"
+    with scenarios {
   with_judgments(small_set, judged_in_may, () => {
     fail_change(each(0..10))
     outcome = run_command("{with_known} -r 1")
@@ -1013,7 +1015,7 @@ test "a save that fails late doesn't erase what another run has saved since" wit
   })
 }
 
-test "nor does it remove a link to a file that wasn't there yet" with scenarios {
+test "a save that fails late doesn't remove a link to a file that wasn't there yet" with scenarios {
   with_judgments(small_set, none, () => {
     link_known_to_real()
     scenarios.set_disk_fault(:error_after(1))
@@ -1024,7 +1026,8 @@ test "nor does it remove a link to a file that wasn't there yet" with scenarios 
   })
 }
 
-test "nor does it keep its line without saying so, if an editor has added another" with scenarios {
+test "a save that fails late says that its line may be there, even if an editor added another"
+    with scenarios {
   with_judgments(small_set, "# x\n", () => {
     scenarios.set_disk_fault(:error_after(1))
     (outcome, _) = remember_beside("1", () => add_note("known"))
@@ -1080,7 +1083,8 @@ test "wherever a save fails and another run cuts in, both tell the truth, and a 
   })
 }
 
-test "and so it is when an editor cuts in" with scenarios {
+test "wherever a save fails and an editor cuts in, the run tells the truth, and a link stays"
+    with scenarios {
   set_time_limit(120s)
   with_each_known_file(path => {
     step = each(0..=change_limit)
@@ -1091,7 +1095,7 @@ test "and so it is when an editor cuts in" with scenarios {
   })
 }
 
-test "and when the disk stops working altogether, so that the file can't be read back"
+test "a run tells the truth about its save, even if the disk dies and nothing can be read back"
     with scenarios {
   with_each_known_file(path => {
     failing_calls = [each(0..=file_operation_limit)] + List.filled(file_operation_limit, 0)
@@ -1136,7 +1140,8 @@ test "two runs that remember at once keep each other's judgments, and repeat non
   })
 }
 
-test "so do two that remember different collisions" with scenarios {
+test "two runs that remember different collisions at once keep each other's judgments"
+    with scenarios {
   set_time_limit(120s)
   with_judgments(small_set, "# mine", () => {
     simulate(only: [], () => {
@@ -1154,7 +1159,7 @@ const example_pronunciations: [u8] = embed "../examples/pronunciations.txt"
 const example_costs: [u8] = embed "../examples/costs.txt"
 const example_report: [u8] = embed "../examples/report.txt"
 
-test "the README's example" with scenarios {
+test "the README's first example prints the report that it shows" with scenarios {
   with_files(example_commands, example_pronunciations, example_costs, () => {
     expect run_command("{everything} -d 0.6")
       == CommandResult { exit_code: 1, stdout: example_report.utf8_lossy() }
@@ -1455,7 +1460,8 @@ test "every line of the report agrees with the model" (seed: u64) with scenarios
   world.with_its_files(() => { world.expect_report(run_command(world.arguments())) })
 }
 
-test "so it does with a known file" (seed: u64) with scenarios {
+test "with a known file, every line of the report agrees with the model" (seed: u64)
+    with scenarios {
   set_time_limit(120s)
   var rng = random.new(seed), world = draw_world(edit rng)
   world.judged = world.draw_judged(edit rng)

@@ -31,7 +31,7 @@ fn findings(entries: [Entry], limit: Int, prices: Prices = sample_prices) -> Lis
   })
 }
 
-test "finds and ranks just what trying every combination does" (
+test "the search finds and ranks just what trying every combination does" (
   entries: Entries,
   limit: Limit,
   prices: Prices,
@@ -54,7 +54,7 @@ fn expect_each_at_its_distance(entries: [Entry], prices: Prices) {
   }
 }
 
-test "finds each collision at its own distance, and not a hundredth below" (
+test "the search finds each collision at its own distance, and not a hundredth below" (
   entries: [Entry; 3],
   prices: Prices,
 ) {
@@ -62,7 +62,9 @@ test "finds each collision at its own distance, and not a hundredth below" (
   expect_each_at_its_distance(entries, prices)
 }
 
-test "finds each collision among long phrases that have many pronunciations" (seed: u64) {
+test "the search finds each collision among long phrases that have many pronunciations" (
+  seed: u64,
+) {
   set_time_limit(120s)
   var rng = random.new(seed)
   entries = List.filled_by(3, _ => {

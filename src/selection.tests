@@ -6,7 +6,7 @@ import ./vocabulary { spoken_of }
 expect parse("2,4-6,minor,3-3") == [:numbers(2, 2), :numbers(4, 6), :minor, :numbers(3, 3)]
 expect parse("1,6-4") fails :backward(6, 4)
 
-test "anything else is malformed" {
+test "a list that isn't numbers, ranges and minor with commas between them is refused" {
   expect parse(each("", ",", "1,", ",1", "1,,2", "1, 2", "1 2", "all", "minor-2")) fails :malformed
   expect parse(each("-", "-1", "1-", "1-2-3", "+1", "1.0", "9".repeat(20))) fails :malformed
 }

@@ -130,7 +130,7 @@ test "case and stress don't make a different sound" {
   expect alphabet.sound("-") == silence
 }
 
-test "nor does the case of an accented letter, or how it was typed" {
+test "the case of an accented letter, or how it was typed, doesn't make a different sound" {
   var alphabet = Alphabet.new(Accepted.of("é e è ə"))
   sound = alphabet.sound("é")
   expect alphabet.sound(each("É", "e\u{301}", "E\u{301}1")) == sound
