@@ -13,7 +13,7 @@ import ./vocabulary { Spoken }
 // The worst comes first.
 pub type Damage = deletes_or_sends | edits | harmless
 
-pub table damage_of(effect: Effect) -> Damage {
+table damage_of(effect: Effect) -> Damage {
   :deletes or :sends => :deletes_or_sends
   :edits             => :edits
   :harmless          => :harmless
@@ -147,7 +147,7 @@ pub fn Collision.columns(self, costs: Costs) -> List<Column> {
   columns
 }
 
-pub spec fn is_dangerous(collision: Collision) -> Bool {
+pub spec fn could_delete_or_send(collision: Collision) -> Bool {
   collision.command.command.effect is :deletes | :sends
     or any other in collision.sounds_like { other.command.effect is :deletes | :sends }
 }
@@ -160,6 +160,13 @@ pub spec fn could_delete(collision: Collision) -> Bool {
 pub spec fn could_edit(collision: Collision) -> Bool {
   collision.command.command.effect is :edits
     or any other in collision.sounds_like { other.command.effect is :edits }
+}
+
+// The worst thing that any of its commands does.
+pub spec fn worst_that_could_happen(collision: Collision) -> Effect {
+  if could_delete(collision) { return :deletes }
+  if could_delete_or_send(collision) { return :sends }
+  if could_edit(collision) { :edits } else { :harmless }
 }
 
 // The most damaging come first, and among those the closest.
@@ -176,28 +183,26 @@ pub spec fn is_ranked(collisions: [Collision]) -> Bool {
 pub spec fn has_dangerous_first(collisions: [Collision]) -> Bool {
   every j in 0..collisions.size {
     every i in 0..j {
-      if is_dangerous(collisions[j]) { is_dangerous(collisions[i]) }
+      if could_delete_or_send(collisions[j]) { could_delete_or_send(collisions[i]) }
     }
   }
 }
 
 // A mishearing can go either way, so the worst of the commands decides.
 pub fn Collision.worst_effect(self) -> Effect {
-  claim (result is :deletes) == could_delete(self)
-  claim (result is :deletes | :sends) == is_dangerous(self)
-  claim (result is :harmless) == (not is_dangerous(self) and not could_edit(self))
+  claim result == worst_that_could_happen(self)
 
   var worst = @command.command.effect
   for other in @sounds_like {
-    if Int(other.command.effect) < Int(worst) { worst = other.command.effect }
+    if other.command.effect.is_worse_than(worst) { worst = other.command.effect }
   }
 
   worst
 }
 
 pub fn Collision.damage(self) -> Damage {
-  claim (result is :deletes_or_sends) == is_dangerous(self)
-  claim (result is :harmless) == (not is_dangerous(self) and not could_edit(self))
+  claim (result is :deletes_or_sends) == could_delete_or_send(self)
+  claim (result is :harmless) == (not could_delete_or_send(self) and not could_edit(self))
 
   damage_of(@worst_effect())
 }

@@ -7,6 +7,8 @@ import ./scopes { Applications, Scope }
 // What a command does when it's recognized. The worst comes first.
 pub type Effect = deletes | sends | edits | harmless
 
+pub fn Effect.is_worse_than(self, other: Effect) -> Bool { Int(self) < Int(other) }
+
 // Each word is as `unicode.name_key` makes it, so that case doesn't matter.
 pub type Phrase = List<Text> where it.size > 0
 

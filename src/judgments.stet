@@ -1,6 +1,6 @@
 // A judgment says that the user can live with a collision. It's a line of the known file, such as
 // "send | end | chat, mail | sends | 0.60".
-import ./collisions { Collision, could_delete, could_edit, damage_of, is_dangerous }
+import ./collisions { Collision, could_delete, could_delete_or_send, could_edit }
 import ./commands { Effect, Phrase }
 import ./costs { Distance, Hundredths }
 import ./scopes { Scope, is_active }
@@ -26,7 +26,7 @@ pub spec fn Judgment.matches(self, collision: Collision) -> Bool {
 pub spec fn Judgment.is_exceeded_by(self, collision: Collision) -> Bool {
   collision.distance < @distance
     or (could_delete(collision) and @effect is not :deletes)
-    or (is_dangerous(collision) and @effect is :edits | :harmless)
+    or (could_delete_or_send(collision) and @effect is :edits | :harmless)
     or (could_edit(collision) and @effect is :harmless)
     or (collision.scope is :everywhere and @scope is not :everywhere)
     or any application: Text {
@@ -38,9 +38,12 @@ pub spec fn Judgment.is_exceeded_by(self, collision: Collision) -> Bool {
 pub fn Judgment.covers(self, collision: Collision) -> Bool {
   claim result == not @is_exceeded_by(collision)
 
-  scopes.includes(@scope, collision.scope)
-    and Int(collision.worst_effect()) >= Int(@effect)
-    and collision.distance >= @distance
+  @agrees_to(collision.scope, collision.worst_effect(), collision.distance)
+}
+
+// Whether these are no wider, no more damaging and no closer than what was judged.
+fn Judgment.agrees_to(self, scope: Scope, effect: Effect, distance: Distance) -> Bool {
+  scopes.includes(@scope, scope) and not effect.is_worse_than(@effect) and distance >= @distance
 }
 
 // Two judgments have the same key if they match the same collisions.
@@ -58,10 +61,7 @@ pub fn Judgment.includes(self, other: Judgment) -> Bool {
     }
   }
 
-  @key() == other.key()
-    and scopes.includes(@scope, other.scope)
-    and Int(other.effect) >= Int(@effect)
-    and other.distance >= @distance
+  @key() == other.key() and @agrees_to(other.scope, other.effect, other.distance)
 }
 
 // The strictest judgment that hides this collision.
@@ -70,8 +70,7 @@ pub fn Judgment.of(collision: Collision) -> Judgment {
 
   // It agrees to nothing more than the user saw.
   claim result.scope == collision.scope and result.distance == collision.distance
-  claim damage_of(result.effect) == collision.damage()
-  claim (result.effect is :deletes) == could_delete(collision)
+  claim result.effect == collisions.worst_that_could_happen(collision)
 
   Judgment {
     phrases: collision.phrases(),

@@ -1,5 +1,5 @@
 // The list that says which of a report's collisions to remember, such as "2,4-6,minor".
-import ./collisions { Collision, is_dangerous }
+import ./collisions { Collision, could_delete_or_send }
 
 pub type Item =
   | numbers(first: Int, last: Int)
@@ -27,7 +27,7 @@ fn parse_item(text: Str) -> Item {
 }
 
 pub spec fn is_chosen(number: Int, collision: Collision, items: [Item]) -> Bool {
-  (items.has(:minor) and not is_dangerous(collision))
+  (items.has(:minor) and not could_delete_or_send(collision))
     or any item in items { item is :numbers(first, last) and first <= number <= last }
 }
 
