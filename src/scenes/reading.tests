@@ -21,6 +21,25 @@ test "bad input is refused, with its file and line" with scenarios {
   })
 }
 
+test "a bad line's number counts comments and blank lines, in the costs and the known file"
+    with scenarios {
+  known =
+    "# judged in May\r\n\r\nsend | end | * | sends | 0.60\r\nsend | end | mail | sends | 0.605"
+  with_files(
+    "send | mail, chat | sends\nend | * | harmless\n",
+    costs: "S - 0.6\n",
+    known: known,
+    () => {
+      expect run_command("{everything} -k known") == refusal(
+        "known: line 4: a distance is a number from 0 up, with at most two decimal places"
+      )
+      write_file("costs", "S - 0.6\n# again\n- s 0.5\n")
+      expect run_command(everything)
+        == refusal("costs: line 3: an earlier line gives these sounds a different cost")
+    },
+  )
+}
+
 test "a file with no commands isn't all clear" with scenarios {
   with_files(
     each("# nothing yet\n", "", " \n\n", "applications: mail\n# send | mail | sends"),

@@ -136,10 +136,18 @@ test "the last matching line is the one that's rewritten, and it keeps its CR LF
 test "remembering a phrase in one application doesn't undo its judgment in another" with scenarios {
   in_mail = "send | end | mail | sends | 0.60  # asks first\n"
   (earlier, list) = each<(Text, Text)>((in_mail, "1"), (in_mail.replace("0.60", "0.7"), "1-2"))
+  added = "send | end | chat | sends | 0.60\n"
+  stdout = """
+    Applications: chat (1), mail (1)
+    Known and not shown: 2
+    0 collisions among 3 checked commands, with 0 unchecked.
+
+    """
   with_judgments("send | chat | sends\nsend | mail | sends\nend | * | harmless", earlier, () => {
-    expect run_command("{with_known} -r {list}").exit_code == 0
-    expect run_command(with_known).exit_code == 0
-    expect read_file("known") == "{in_mail}send | end | chat | sends | 0.60\n"
+    outcome = run_command("{with_known} -r {list}")
+    expect outcome.exit_code == 0 and outcome.stdout == stdout and outcome.stderr.starts_with(added)
+    expect run_command(with_known) == CommandResult { stdout }
+    expect read_file("known") == in_mail + added
   })
 }
 

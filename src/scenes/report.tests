@@ -48,6 +48,64 @@ test "collisions are printed with their sounds aligned, and the dangerous ones f
   })
 }
 
+test "collisions that tie come in the order of their lines" with scenarios {
+  list = """
+    right | * | harmless
+    write | * | harmless
+    ice cream | editor | harmless
+    i scream | editor, mail | edits
+    line | shell | deletes
+    lime | * | harmless
+    rite | mail | harmless
+    """
+  words = """
+    right R AY1 T
+    write R AY1 T
+    rite R AY1 T
+    ice AY1 S
+    cream K R IY1 M
+    i AY1
+    scream S K R IY1 M
+    line L AY1 N
+    lime L AY1 M
+    """
+  stdout = """
+    COULD DELETE OR SEND SOMETHING
+
+    1. "line" sounds like "lime" in shell, at distance 0.30
+       line 5, deletes   L  AY  N
+       line 6, harmless  L  AY  M
+       cost                     0.3
+
+    COULD EDIT SOMETHING
+
+    2. "ice cream" sounds like "i scream" in editor, at distance 0.00
+       line 3, harmless  AY  S  K  R  IY  M
+       line 4, edits     AY  S  K  R  IY  M
+
+    HARMLESS
+
+    3. "right" sounds like "write" everywhere, at distance 0.00
+       line 1, harmless  R  AY  T
+       line 2, harmless  R  AY  T
+
+    4. "right" sounds like "rite" in mail, at distance 0.00
+       line 1, harmless  R  AY  T
+       line 7, harmless  R  AY  T
+
+    5. "write" sounds like "rite" in mail, at distance 0.00
+       line 2, harmless  R  AY  T
+       line 7, harmless  R  AY  T
+
+    Applications: editor (2), mail (2), shell (1)
+    5 collisions among 7 checked commands, with 0 unchecked.
+
+    """
+  with_files(list, words, "M N 0.3\n", () => {
+    expect run_command("{everything} -d 0.3") == CommandResult { exit_code: 1, stdout }
+  })
+}
+
 test "a command that sounds like two others run together is reported" with scenarios {
   stdout = """
     COULD DELETE OR SEND SOMETHING
@@ -74,6 +132,22 @@ test "commands in different applications don't collide" with scenarios {
 
       """
     expect run_command(everything) == CommandResult { stdout }
+  })
+}
+
+test "a pair doesn't collide if no one application has all three commands" with scenarios {
+  list = """
+    align | editor, mail | edits
+    a | shell, editor | deletes
+    line | mail, shell | harmless
+    """
+  stdout = """
+    Applications: editor (2), mail (2), shell (2)
+    0 collisions among 3 checked commands, with 0 unchecked.
+
+    """
+  with_files(list, costs: "", () => {
+    expect run_command("{everything} -d 0.99") == CommandResult { stdout }
   })
 }
 
@@ -151,6 +225,39 @@ test "a word with no pronunciation is unchecked until a list has it" with scenar
     write_file("mine", "sendd s eh n d\nyeet y iy t")
     expect run_command("{everything} -p mine").stdout
       .ends_with("\n1 collision among 3 checked commands, with 0 unchecked.\n")
+  })
+}
+
+test "one run gives collisions from a second list, unchecked words and a warning" with scenarios {
+  list = """
+    git push | terminal | sends
+    jet push | * | harmless
+    yeet git yeet | * | deletes
+    yeet | * | edits
+    """
+  stdout = """
+    COULD DELETE OR SEND SOMETHING
+
+    1. "git push" sounds like "jet push" in terminal, at distance 0.40
+       line 1, sends     JH  IH   T  P  UH  SH
+       line 2, harmless  JH  EH   T  P  UH  SH
+       cost                  0.4
+
+    UNCHECKED
+
+    "yeet" has no pronunciation, in:
+       "yeet git yeet" (line 3, deletes)
+       "yeet" (line 4, edits)
+
+    Applications: terminal (1)
+    1 collision among 2 checked commands, with 2 unchecked.
+
+    """
+  stderr = "soundalike: warning: the costs name sounds that no word has: NG\n"
+  with_files(list, "git G IH1 T\njet JH EH1 T\npush P UH1 SH\n", "IH EH 0.4\nNG - 0.5\n", () => {
+    write_file("mine", "git JH IH1 T\n")
+    expect run_command("{everything} -p mine -d 0.5")
+      == CommandResult { exit_code: 1, stdout, stderr }
   })
 }
 

@@ -36,6 +36,13 @@ test "a mistyped sound in the costs is refused, so its collision isn't lost" wit
   })
 }
 
+test "a dash in a pronunciation is refused" with scenarios {
+  with_files("send | * | sends", "send S - N D", () => {
+    expect run_command(everything)
+      == refusal("words: line 1: - isn't a sound, and only has a meaning in the costs")
+  })
+}
+
 // Runs a test on a machine whose sounds are written in IPA.
 fn with_ipa(sounds: [u8], scene: fn()) {
   with_files("send | * | sends\nsent | * | harmless\n", () => {
