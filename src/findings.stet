@@ -50,7 +50,7 @@ pub fn of(take found: List<Collision>, judged: [Judgment]?) -> Findings {
   }
 
   all = judged else return Findings { shown: found }
-  by_phrases = all.group_by(judgment => judgment.phrases)
+  by_key = all.group_by(judgment => judgment.key())
   found_count = found.size
   var shown = List<Collision>(), worse = Set<Size>()
   for collision in take found {
@@ -58,7 +58,7 @@ pub fn of(take found: List<Collision>, judged: [Judgment]?) -> Findings {
       worse.has(place) == (place < shown.size and is_matched(shown[place], all))
     }
 
-    match verdict(collision, by_phrases, proof_only(all)) {
+    match verdict(collision, by_key, proof_only(all)) {
       :hidden => continue
       :worse => worse.add(shown.size)
       :unjudged => {}
@@ -70,13 +70,12 @@ pub fn of(take found: List<Collision>, judged: [Judgment]?) -> Findings {
   Findings { hidden_count: found_count - shown.size, shown, worse }
 }
 
-spec fn is_index(by_phrases: Map<Phrases, List<Judgment>>, judged: [Judgment]) -> Bool {
+spec fn is_index(by_key: Map<Phrases, List<Judgment>>, judged: [Judgment]) -> Bool {
   (every judgment in judged {
-    by_phrases.get(judgment.phrases) is some(group) and group.has(judgment)
+    by_key.get(judgment.key()) is some(group) and group.has(judgment)
   })
-    and every phrases, group in by_phrases {
-      group.size > 0
-        and every judgment in group { judged.has(judgment) and judgment.phrases == phrases }
+    and every key, group in by_key {
+      group.size > 0 and every judgment in group { judged.has(judgment) and judgment.key() == key }
     }
 }
 
@@ -84,21 +83,13 @@ type Verdict = unjudged | worse | hidden
 
 fn verdict(
   collision: Collision,
-  by_phrases: Map<Phrases, List<Judgment>>,
+  by_key: Map<Phrases, List<Judgment>>,
   judged: ProofOnly<[Judgment]>,
 ) -> Verdict {
-  proved require is_index(by_phrases, judged)
+  proved require is_index(by_key, judged)
   claim (result is :hidden) == is_hidden(collision, judged)
   claim (result is not :unjudged) == is_matched(collision, judged)
 
-  phrases = collision.phrases()
-  orders: List<Phrases> = if phrases is [a, b] { [[a, b], [b, a]] } else { [phrases] }
-  var so_far = Verdict.unjudged
-  for order in orders {
-    matching = by_phrases.get(order) else continue
-    if matching.any(judgment => judgment.covers(collision)) { return :hidden }
-    so_far = :worse
-  }
-
-  so_far
+  matching = by_key.get(judgments.key_of(collision.phrases())) else return :unjudged
+  if matching.any(judgment => judgment.covers(collision)) { :hidden } else { :worse }
 }

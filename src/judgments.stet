@@ -46,12 +46,14 @@ fn Judgment.agrees_to(self, scope: Scope, effect: Effect, distance: Distance) ->
   scopes.includes(@scope, scope) and not effect.is_worse_than(@effect) and distance >= @distance
 }
 
-// Two judgments have the same key if they match the same collisions.
-pub fn Judgment.key(self) -> Phrases {
-  claim result == @phrases or (@phrases is [a, b] and result == [b, a])
+// Phrases that match have the same key, and no others do.
+pub fn key_of(phrases: Phrases) -> Phrases {
+  claim result == phrases or (phrases is [a, b] and result == [b, a])
 
-  if @phrases is [a, b] and b < a { [b, a] } else { @phrases }
+  if phrases is [a, b] and b < a { [b, a] } else { phrases }
 }
+
+pub fn Judgment.key(self) -> Phrases { key_of(@phrases) }
 
 // Whether this hides every collision that `other` could, so that it can take its place.
 pub fn Judgment.includes(self, other: Judgment) -> Bool {
