@@ -10,7 +10,6 @@ pub type Word = List<Pronunciation> where it.size > 0
 
 pub table Problem | message: LogLine {
   no_sounds       | "expected a word and its sounds, as in: undo AH N D UW"
-  silent          | "- isn't a sound, and only has a meaning in the costs"
 }
 
 // The one word of CMUdict 0.7b that isn't UTF-8.
@@ -24,8 +23,8 @@ pub fn Lexicon.new() -> Lexicon { Lexicon {} }
 // Reads a line such as "undo AH0 N D UW1". A word that's listed again gains a pronunciation.
 pub fn Lexicon.add_line(edit self, line: [u8], edit alphabet: Alphabet) {
   // A later line or list never takes a pronunciation away.
-  claim every spelling, word in old @entries {
-    @entries.get(spelling) is some(now) and word.is_prefix_of(now)
+  claim every key, word in old @entries {
+    @entries.get(key) is some(now) and word.is_prefix_of(now)
   }
 
   // Every listed pronunciation counts, however many the word has already.
@@ -43,33 +42,32 @@ pub fn Lexicon.add_line(edit self, line: [u8], edit alphabet: Alphabet) {
   if fields.is_empty() { return }
   if fields.size == 1 { fail Problem.no_sounds }
   pronunciation = alphabet.sounds(fields[1..])
-  if pronunciation.has(silence) { fail Problem.silent }
+  if pronunciation.has(silence) { fail sounds.Problem.dash }
 
-  spelling = spelling_of(fields[0])
-  if edit @entries.get(spelling) is some(word) {
+  key = key_of(fields[0])
+  if edit @entries.get(key) is some(word) {
     word.push_unique(pronunciation)
   } else {
-    @entries[spelling] = [pronunciation]
+    @entries[key] = [pronunciation]
   }
 }
 
 // The first field's word can be said with just the sounds that the other fields name.
 spec fn Lexicon.has_entry(self, fields: [Str], alphabet: Alphabet) -> Bool {
   first = fields.first() else return true
-  @entries.get(spelling_of(first)) is some(word)
+  @entries.get(key_of(first)) is some(word)
     and any way in word { alphabet.spells(fields[1..], way) }
 }
 
 // Returns none if any of the words isn't listed.
-pub fn Lexicon.pronounce(self, spellings: [Text]) -> List<Word>? {
-  claim (result is none) == spellings.any(spelling => not @entries.has(spelling))
+pub fn Lexicon.pronounce(self, keys: [Text]) -> List<Word>? {
+  claim (result is none) == keys.any(key => not @entries.has(key))
   claim if result is some(words) {
-    words.size == spellings.size
-      and every at, spelling in spellings { @entries.get(spelling) == words[at] }
+    words.size == keys.size and every at, key in keys { @entries.get(key) == words[at] }
   }
 
   var words = List<Word>()
-  for spelling in spellings { words.push(try @entries.get(spelling)) }
+  for key in keys { words.push(try @entries.get(key)) }
   words
 }
 
@@ -80,11 +78,12 @@ fn content(line: [u8]) -> Text {
   if text.starts_with(";;;") { "" } else { text }
 }
 
-fn spelling_of(entry: Str) -> Text { unicode.name_key(without_variant_number(entry)) }
+// Ignores case, and the number that marks another pronunciation.
+fn key_of(entry: Str) -> Text { unicode.name_key(without_variant_number(entry)) }
 
 // CMUdict writes a word's second pronunciation under "word(2)".
 fn without_variant_number(entry: Str) -> Str {
   inner = entry.strip_suffix(")") else return entry
-  (spelling, number) = inner.cut_last('(')
-  if number?.parse_digits(10) is not none { spelling } else { entry }
+  (word, number) = inner.cut_last('(')
+  if number?.parse_digits(10) is not none { word } else { entry }
 }

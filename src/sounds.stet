@@ -24,7 +24,7 @@ const cmudict_names = """
 
 // The sounds that the pronunciations and the costs may name. Any other is taken to be a slip.
 pub type Accepted {
-  names: Map<Text, Text> = Map(),  // as each was first listed, by `key_of`
+  first_listed: Map<Text, Text> = Map(),  // how each was first written, by `key_of`
 }
 
 pub fn Accepted.new() -> Accepted { Accepted {} }
@@ -32,17 +32,17 @@ pub fn Accepted.new() -> Accepted { Accepted {} }
 pub fn Accepted.cmudict() -> Accepted { Accepted.of(cmudict_names) }
 
 fn Accepted.of(names: Str) -> Accepted {
-  Accepted { names: Map.of(names.words().list(), name => (key_of(name), Text(name))) }
+  Accepted { first_listed: Map.of(names.words().list(), name => (key_of(name), Text(name))) }
 }
 
 // The dash is let through, for the costs.
 pub spec fn Accepted.allows(self, written: Str) -> Bool {
-  key_of(written) == "-" or @names.has(key_of(written))
+  key_of(written) == "-" or @first_listed.has(key_of(written))
 }
 
 // Whether this name's sound is listed in this very case.
 spec fn Accepted.lists(self, written: Str) -> Bool {
-  @names.get(key_of(written)) is some(first) and spelling_of(first) == spelling_of(written)
+  @first_listed.get(key_of(written)) is some(first) and spelling_of(first) == spelling_of(written)
 }
 
 // Reads a line such as "s n d t".
@@ -52,12 +52,12 @@ pub fn Accepted.add_line(edit self, line: [u8]) {
     every written in unicode.words(lines.content(line)) { @lists(written) }
   }
 
-  claim every key, name in old @names { @names.get(key) == name }
+  claim every key, name in old @first_listed { @first_listed.get(key) == name }
 
   for written in unicode.words(lines.content(line)) {
     key = key_of(written)
     if key == "-" { fail Problem.dash }
-    first = @names.get_or_insert(key, written)
+    first = @first_listed.get_or_insert(key, written)
     if spelling_of(first) != spelling_of(written) { fail Problem.differ_in_case(first, written) }
   }
 }
@@ -65,11 +65,12 @@ pub fn Accepted.add_line(edit self, line: [u8]) {
 // Every sound that the pronunciations and the costs have named so far.
 pub type Alphabet {
   pub readonly accepted: Accepted,
-  names: List<Text> = ["-"],
+  printed_names: List<Text> = ["-"],                           // by number
   numbers: Map<Text, Sound> = Map.of_pairs([("-", silence)]),  // by `key_of`
 }
   // Only silence and the accepted sounds ever get a number.
-  claim @numbers.has("-") and every key, _ in @numbers { key == "-" or @accepted.names.has(key) }
+  claim @numbers.has("-")
+    and every key, _ in @numbers { key == "-" or @accepted.first_listed.has(key) }
 
 pub fn Alphabet.new(take accepted: Accepted = Accepted.cmudict()) -> Alphabet {
   Alphabet { accepted }
@@ -88,10 +89,10 @@ pub fn Alphabet.sound(edit self, written: Str) -> Sound {
 
   key = key_of(written)
   if @numbers.get(key) is some(known) { return known }
-  if not @accepted.names.has(key) { fail Problem.unaccepted(written) }
-  sound = @names.size
+  if not @accepted.first_listed.has(key) { fail Problem.unaccepted(written) }
+  sound = @printed_names.size
   @numbers[key] = sound
-  @names.push(without_stress(written).upper_ascii())
+  @printed_names.push(without_stress(written).upper_ascii())
   sound
 }
 
@@ -105,10 +106,10 @@ pub fn Alphabet.sounds(edit self, names: [Str]) -> List<Sound> {
   names.map(written => @sound(written))
 }
 
-pub fn Alphabet.name(self, sound: Sound) -> Str { @names[sound] }
+pub fn Alphabet.name(self, sound: Sound) -> Str { @printed_names[sound] }
 
 // In the order that they were first named.
-pub fn Alphabet.all_names(self) -> [Text] { @names }
+pub fn Alphabet.all_names(self) -> [Text] { @printed_names }
 
 // Ignores case and a final stress mark, so "AH0", "AH1" and "ah" are all one sound.
 fn key_of(written: Str) -> Text { unicode.name_key(without_stress(written)) }
