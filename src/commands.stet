@@ -26,16 +26,20 @@ pub type Problem =
   | misplaced_declaration
   | undeclared(Text)
 
-pub fn Problem.message(self) -> LogLine {
-  match self {
-    :malformed => "expected a phrase, its applications and its effect, as in: undo | * | edits"
-    :no_phrase => "the phrase is missing"
-    :bad_scope => "expected * alone, or applications with commas between them and no spaces in them"
-    :bad_effect => "the effect has to be deletes, sends, edits or harmless"
-    :named_everywhere => "everywhere isn't an application: a command has * for all of them"
-    :bad_declaration => "expected one or more names and no *, as in: applications: editor, mail"
-    :misplaced_declaration => "the applications can only be declared once, before the first command"
-    :undeclared(name) => "{name} isn't a declared application"
+Problem is Shown {
+  fn text(self) -> LogLine {
+    match self {
+      :malformed => "expected a phrase, its applications and its effect, as in: undo | * | edits"
+      :no_phrase => "the phrase is missing"
+      :bad_scope =>
+        "expected * alone, or applications with commas between them and no spaces in them"
+      :bad_effect => "the effect has to be deletes, sends, edits or harmless"
+      :named_everywhere => "everywhere isn't an application: a command has * for all of them"
+      :bad_declaration => "expected one or more names and no *, as in: applications: editor, mail"
+      :misplaced_declaration =>
+        "the applications can only be declared once, before the first command"
+      :undeclared(name) => "{name} isn't a declared application"
+    }
   }
 }
 

@@ -14,11 +14,17 @@ pub type Cost = Hundredths where 0 <= it <= 1
 // The cost of a mistake that the file doesn't list.
 const unrelated: Cost = 1
 
-pub table Problem | message: LogLine {
-  malformed       | "expected two sounds and a cost, as in: M N 0.3"
-  bad_cost        | "a cost is a number from 0 to 1, with at most two decimal places"
-  same_sound      | "a sound can't be confused with itself"
-  contradiction   | "an earlier line gives these sounds a different cost"
+pub type Problem = malformed | bad_cost | same_sound | contradiction
+
+Problem is Shown {
+  fn text(self) -> LogLine {
+    match self {
+      :malformed => "expected two sounds and a cost, as in: M N 0.3"
+      :bad_cost => "a cost is a number from 0 to 1, with at most two decimal places"
+      :same_sound => "a sound can't be confused with itself"
+      :contradiction => "an earlier line gives these sounds a different cost"
+    }
+  }
 }
 
 // `rows[a][b]` is the cost of hearing a as b. A row ends at the last sound that has a cost in it.

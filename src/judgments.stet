@@ -96,9 +96,15 @@ pub fn Judgment.line(self) -> Text {
   "{phrases} |{applications} | {@effect.name} | {@distance}"
 }
 
-pub table Problem | message: LogLine {
-  malformed       | "expected two or three phrases, their applications, an effect and a distance, as in: send | end | mail | sends | 0.60"
-  bad_distance    | "a distance is a number from 0 up, with at most two decimal places"
+pub type Problem = malformed | bad_distance
+
+Problem is Shown {
+  fn text(self) -> LogLine {
+    match self {
+      :malformed => "expected two or three phrases, their applications, an effect and a distance, as in: send | end | mail | sends | 0.60"
+      :bad_distance => "a distance is a number from 0 up, with at most two decimal places"
+    }
+  }
 }
 
 // Returns none for a blank line or a comment.

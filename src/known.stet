@@ -4,7 +4,7 @@ import ./commands { Listing, Phrase }
 import ./comments
 import ./findings { is_hidden }
 import ./judgments { Judgment, Phrases }
-import ./lines
+import ./lines { BadLine }
 
 // A line with a phrase that no command has, which can't match any collision.
 pub data Stale { line_number: Int, phrase: Phrase }
@@ -25,8 +25,6 @@ spec fn reads_as(line: [u8], judgment: Judgment) -> Bool {
   (judgments.parse_line(line) catch _ { none }) == judgment
 }
 
-pub data BadLine { line_number: Int, message: LogLine }
-
 pub fn parse(contents: [u8], listing: Listing) -> Known {
   // A refused line, such as one with an undeclared application, is never passed over.
   claim if succeeds { parse_line never failed }
@@ -37,16 +35,17 @@ pub fn parse(contents: [u8], listing: Listing) -> Known {
   claim if succeeds { result.is_numbered_by(lines_of(contents)) }
 
   in_use = Set.of(listing.commands.map(command => command.phrase))
-  var known = Known {}
-  for at, line in lines_of(contents) {
-    line_number = at + 1
-    judgment = parse_line(line, line_number, listing) else continue
-    if judgment.phrases.first_where(phrase => not in_use.has(phrase)) is some(phrase) {
-      known.stale.push(Stale { line_number, phrase })
-    }
+  var known = Known {}, counter = lines.Counter.new()
+  for line in lines_of(contents) {
+    counter.read_next(line_number => {
+      judgment = parse_line(line, listing) else return
+      if judgment.phrases.first_where(phrase => not in_use.has(phrase)) is some(phrase) {
+        known.stale.push(Stale { line_number, phrase })
+      }
 
-    known.judgments.push(judgment)
-    known.line_numbers.push(line_number)
+      known.judgments.push(judgment)
+      known.line_numbers.push(line_number)
+    })
   }
 
   known
@@ -193,22 +192,12 @@ fn append(contents: [u8], added: [Judgment]) -> List<u8> {
 // A CR stays on its line, where it reads as a space, so that joining these gives the file back.
 fn lines_of(contents: [u8]) -> List<[u8]> { contents.split('\n').list() }
 
-fn parse_line(line: [u8], line_number: Int, listing: Listing) -> Judgment? {
+fn parse_line(line: [u8], listing: Listing) -> Judgment? {
   claim if succeeds and result is some(judgment) { reads_as(line, judgment) }
 
-  parsed = judgments.parse_line(line) catch e {
-    message = match e {
-      commands.Problem(problem) => problem.message()
-      judgments.Problem(problem) => problem.message
-      lines.Problem(problem) => problem.message
-    }
-
-    fail BadLine { line_number, message }
-  }
-
-  judgment = try parsed
+  judgment = try judgments.parse_line(line)
   if listing.first_undeclared(judgment.scope) is some(name) {
-    fail BadLine { line_number, message: commands.Problem.undeclared(name).message() }
+    fail commands.Problem.undeclared(name)
   }
 
   judgment

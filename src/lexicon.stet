@@ -8,8 +8,10 @@ pub type Pronunciation = List<Sound> where it.size > 0 and not it.has(silence)
 // All the ways to say one word.
 pub type Word = List<Pronunciation> where it.size > 0
 
-pub table Problem | message: LogLine {
-  no_sounds       | "expected a word and its sounds, as in: undo AH N D UW"
+pub type NoSounds {}
+
+NoSounds is Shown {
+  fn text(self) -> LogLine { "expected a word and its sounds, as in: undo AH N D UW" }
 }
 
 // The one word of CMUdict 0.7b that isn't UTF-8.
@@ -40,7 +42,7 @@ pub fn Lexicon.add_line(edit self, line: [u8], edit alphabet: Alphabet) {
   text = content(line)
   fields = unicode.words(text)
   if fields.is_empty() { return }
-  if fields.size == 1 { fail Problem.no_sounds }
+  if fields.size == 1 { fail NoSounds {} }
   pronunciation = alphabet.sounds(fields[1..])
   if pronunciation.has(silence) { fail sounds.Problem.dash }
 

@@ -62,7 +62,7 @@ test "in any encoding, a line is read in full or refused" (
 }
 
 test "a line that can't be a pronunciation is refused" {
-  expect say(each("undo", "undo # to do"), []) fails :no_sounds
+  expect say(each("undo", "undo # to do"), []) fails NoSounds {}
   expect say("undo AH N - D UW", []) fails :dash
   expect say(concat(["undo ", [0xc9]]), []) fails :not_utf8
 }

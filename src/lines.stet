@@ -2,9 +2,28 @@
 import unicode
 import ./comments
 
-pub table Problem | message: LogLine {
-  not_utf8        | "the line isn't UTF-8"
-  odd_break       | "lines have to end in LF or CR LF"
+pub type Problem = not_utf8 | odd_break
+
+Problem is Shown {
+  fn text(self) -> LogLine {
+    match self {
+      :not_utf8 => "the line isn't UTF-8"
+      :odd_break => "lines have to end in LF or CR LF"
+    }
+  }
+}
+
+pub data BadLine { line_number: Int, message: LogLine }
+
+// Numbers the lines of one file as they're read.
+pub type Counter { pub readonly count: Size = 0 }
+
+pub fn Counter.new() -> Counter { Counter {} }
+
+// Has `read_line` read the next line, whose number it's given. Any problem becomes a `BadLine`.
+pub fn Counter.read_next<E: Shown>(edit self, read_line: fn(Int) fails E) fails BadLine {
+  @count += 1
+  read_line(@count) catch problem { fail BadLine { line_number: @count, message: "{problem}" } }
 }
 
 // What a line says, without its comment. Invisible characters are dropped, since they would set

@@ -11,9 +11,9 @@ import ./commands { Listing }
 import ./costs { Costs, Distance }
 import ./findings
 import ./judgments { Judgment }
-import ./known { BadLine, Revised }
+import ./known { Revised }
 import ./lexicon { Lexicon }
-import ./lines
+import ./lines { BadLine }
 import ./report
 import ./search
 import ./selection
@@ -62,29 +62,19 @@ type Inputs {
   // A report is always about at least one command, so "all clear" can't mean that none was read.
   claim not @listing.commands.is_empty()
 
+fn bad_line(file: cli.File, line: BadLine) -> BadInput {
+  BadInput { message: "{file}: line {line.line_number}: {line.message}" }
+}
+
 // Passes each line and its number to `handle`, and says where any problem is.
-fn read_lines(
-  file: cli.File,
-  handle: fn(
-    [u8],
-    Int,
-  ) fails commands.Problem | costs.Problem | lexicon.Problem | lines.Problem | sounds.Problem,
-) {
-  var line_number = 0
-  io.reader(file.path()).each_line(line => {
-    line_number += 1
-    handle(line, line_number)
-  }) catch e {
-    message = match e {
-      commands.Problem(problem) => problem.message()
-      costs.Problem(problem) => problem.message
-      lexicon.Problem(problem) => problem.message
-      lines.Problem(problem) => problem.message
-      sounds.Problem(problem) => problem.message()
+fn read_lines<E: Shown>(file: cli.File, handle: fn([u8], Int) fails E) {
+  var counter = lines.Counter.new()
+  path = file.path()
+  io.reader(path).each_line(line => counter.read_next(number => handle(line, number))) catch e {
+    match e {
+      BadLine(line) => fail bad_line(file, line)
       io.Error(cause) => fail BadInput { message: "{file}: {cause.reason}" }
     }
-
-    fail BadInput { message: "{file}: line {line_number}: {message}" }
   }
 }
 
@@ -109,12 +99,8 @@ fn read_sounds(listed: cli.File?) -> Accepted {
   accepted
 }
 
-fn bad_known_line(file: cli.File, line: BadLine) -> BadInput {
-  BadInput { message: "{file}: line {line.line_number}: {line.message}" }
-}
-
 fn bad_list(problem: selection.Problem) -> BadInput {
-  BadInput { message: "--remember: {problem.message()}" }
+  BadInput { message: "--remember: {problem}" }
 }
 
 // An empty list of costs, words or sounds would pass for a known file, and -r would spoil it.
@@ -141,7 +127,7 @@ fn read_known(options: Options, listing: Listing) -> List<Judgment>? {
   }
 
   if options.remember is not none { refuse_other_input(file, options) }
-  parsed = known.parse(contents, listing) catch e { fail bad_known_line(file, e) }
+  parsed = known.parse(contents, listing) catch e { fail bad_line(file, e) }
   for line in parsed.stale {
     phrase = line.phrase.join(" ")
     Log.line(
@@ -244,7 +230,7 @@ fn save_judgments(request: Request, chosen: [Judgment], listing: Listing) -> Rev
     revised.contents
   }) catch e {
     match e {
-      BadLine(line) => fail bad_known_line(request.file, line)
+      BadLine(line) => fail bad_line(request.file, line)
       io.Error(cause) => {
         message: LogLine = "{request.file}: can't be written: {cause.reason}"
 

@@ -7,11 +7,14 @@ pub type Item =
 
 pub type Problem = malformed | backward(first: Int, last: Int) | no_such_number(Int)
 
-pub fn Problem.message(self) -> LogLine {
-  match self {
-    :malformed => "expected numbers, ranges or minor, with commas between them, as in: 2,4-6,minor"
-    :backward(first, last) => "the range {first}-{last} is backward"
-    :no_such_number(number) => "the report has no collision {number}"
+Problem is Shown {
+  fn text(self) -> LogLine {
+    match self {
+      :malformed =>
+        "expected numbers, ranges or minor, with commas between them, as in: 2,4-6,minor"
+      :backward(first, last) => "the range {first}-{last} is backward"
+      :no_such_number(number) => "the report has no collision {number}"
+    }
   }
 }
 

@@ -9,12 +9,14 @@ pub const silence: Sound = 0
 
 pub type Problem = unaccepted(Text) | dash | differ_in_case(earlier: Text, later: Text)
 
-pub fn Problem.message(self) -> LogLine {
-  match self {
-    :unaccepted(written) => "{written} isn't an accepted sound (see --help)"
-    :dash => "- isn't a sound, and only has a meaning in the costs"
-    :differ_in_case(earlier, later) =>
-      "the sounds {earlier} and {later} differ only in case, so rename one of them"
+Problem is Shown {
+  fn text(self) -> LogLine {
+    match self {
+      :unaccepted(written) => "{written} isn't an accepted sound (see --help)"
+      :dash => "- isn't a sound, and only has a meaning in the costs"
+      :differ_in_case(earlier, later) =>
+        "the sounds {earlier} and {later} differ only in case, so rename one of them"
+    }
   }
 }
 
