@@ -9,16 +9,23 @@ import ./lines { BadLine }
 // A line with a phrase that no command has, which can't match any collision.
 pub data Stale { line_number: Int, phrase: Phrase }
 
-pub data Known {
-  judgments: List<Judgment> = [],
-  line_numbers: List<Int> = [],  // one for each judgment
-  stale: List<Stale> = [],
+// A line that has a judgment.
+pub data Entry { line_number: Int, judgment: Judgment }
+
+pub data Known { entries: List<Entry> = [], stale: List<Stale> = [] }
+
+// This moves them out, since copying a long file's judgments would slow a run down.
+pub fn Known.judgments(take self) -> List<Judgment> {
+  claim result == (old @entries).map(entry => entry.judgment)
+
+  var moved = List<Judgment>()
+  moved.reserve(@entries.size)
+  for entry in take @entries { moved.push(entry.judgment) }
+  moved
 }
 
-spec fn Known.is_numbered_by(self, file: [[u8]]) -> Bool {
-  @line_numbers.size == @judgments.size and every at, number in @line_numbers {
-    1 <= number <= file.size and reads_as(file[number - 1], @judgments[at])
-  }
+spec fn Entry.is_in(self, file: [[u8]]) -> Bool {
+  1 <= @line_number <= file.size and reads_as(file[@line_number - 1], @judgment)
 }
 
 spec fn reads_as(line: [u8], judgment: Judgment) -> Bool {
@@ -29,10 +36,12 @@ pub fn parse(contents: [u8], listing: Listing) -> Known {
   // A refused line, such as one with an undeclared application, is never passed over.
   claim if succeeds { parse_line never failed }
   claim if succeeds {
-    every judgment in result.judgments { listing.first_undeclared(judgment.scope) is none }
+    every entry in result.entries { listing.first_undeclared(entry.judgment.scope) is none }
   }
 
-  claim if succeeds { result.is_numbered_by(lines_of(contents)) }
+  claim if succeeds {
+    every entry in result.entries { entry.is_in(lines_of(contents)) }
+  }
 
   in_use = Set.of(listing.commands.map(command => command.phrase))
   var known = Known {}, counter = lines.Counter.new()
@@ -43,20 +52,21 @@ pub fn parse(contents: [u8], listing: Listing) -> Known {
         known.stale.push(Stale { line_number, phrase })
       }
 
-      known.judgments.push(judgment)
-      known.line_numbers.push(line_number)
+      known.entries.push(Entry { line_number, judgment })
     })
   }
 
   known
 }
 
-// A judgment that was written over the line with this number, or appended if there's none.
-pub data Change { judgment: Judgment, line_number: Int? }
+// How a judgment gets into the file.
+pub type Change = rewrite(line_number: Int, judgment: Judgment) | append(Judgment)
 
 pub fn Change.message(self) -> Text {
-  number = @line_number else return @judgment.line()
-  "updated line {number}: {@judgment.line()}"
+  match self {
+    :rewrite(line_number, judgment) => "updated line {line_number}: {judgment.line()}"
+    :append(judgment) => judgment.line()
+  }
 }
 
 // A known file's new contents, all the judgments that they hold, and those of them that are new.
@@ -66,14 +76,14 @@ pub data Revised { contents: List<u8>, judgments: List<Judgment>, changes: List<
 pub fn revise(contents: [u8], chosen: [Judgment], listing: Listing) -> Revised {
   // The next run reads the earlier judgments, the chosen ones, and no others.
   claim if succeeds {
-    result.judgments == parse(result.contents, listing).judgments
-      and is_merge_of(result.judgments, parse(contents, listing).judgments, chosen)
+    result.judgments == parse(result.contents, listing).judgments()
+      and is_merge_of(result.judgments, parse(contents, listing).judgments(), chosen)
   }
 
   // Nothing that the file hid comes back, even with other commands or costs.
   claim if succeeds {
     every collision: Collision {
-      if is_hidden(collision, parse(contents, listing).judgments) {
+      if is_hidden(collision, parse(contents, listing).judgments()) {
         is_hidden(collision, result.judgments)
       }
     }
@@ -92,21 +102,11 @@ pub fn revise(contents: [u8], chosen: [Judgment], listing: Listing) -> Revised {
     }
   }
 
-  earlier = parse(contents, listing)
-  (merged, changed) = merge(earlier.judgments, chosen)
-  changes =
-    changed.map(at => Change { judgment: merged[at], line_number: earlier.line_numbers.get(at) })
-  prove every change in changes {
-    if change.line_number is some(number) {
-      chosen.has(change.judgment) and is_about(lines_of(contents)[number - 1], change.judgment)
-    }
-  }
-
-  revised =
-    append(rewrite(lines_of(contents), changes).join("\n"), merged[earlier.judgments.size..])
+  (merged, changes) = merge(parse(contents, listing), chosen)
+  revised = append(rewrite(lines_of(contents), changes).join("\n"), changes)
 
   // The next run will read these bytes, so a line that it would misread must never be saved.
-  reread = parse(revised, listing).judgments
+  reread = parse(revised, listing).judgments()
   if reread != merged { panic("a judgment reads back as it was written") }
   Revised { contents: revised, judgments: reread, changes }
 }
@@ -123,51 +123,80 @@ spec fn is_merge_of(merged: [Judgment], earlier: [Judgment], chosen: [Judgment])
     and every judgment in merged { earlier.has(judgment) or chosen.has(judgment) }
 }
 
-// Returns all the judgments, and the positions of the new ones in the order of `chosen`.
-fn merge(earlier: [Judgment], chosen: [Judgment]) -> (List<Judgment>, List<Size>) {
-  claim is_merge_of(result.0, earlier, chosen)
-  claim every at in result.1 { at < result.0.size and chosen.has(result.0[at]) }
+// Only a chosen judgment is written, and only over a line that has its phrases.
+spec fn Change.is_allowed(self, earlier: [Entry], chosen: [Judgment]) -> Bool {
+  match self {
+    :append(judgment) => chosen.has(judgment)
+    :rewrite(line_number, judgment) => chosen.has(judgment) and any entry in earlier {
+      entry.line_number == line_number and entry.judgment.key() == judgment.key()
+    }
+  }
+}
 
-  var last_with_key = Map<Phrases, Size>()
-  for at, judgment in earlier { last_with_key[judgment.key()] = at }
+// Where a judgment is among the file's judgments, and among its lines.
+data Place { position: Size, line_number: Int }
 
-  // A phrase that's listed twice makes several collisions that match one line. Remembering one of
-  // them mustn't undo another, whether that's judged in this run or was before.
-  to_keep = Set.of(chosen)
-  var merged = copy earlier, present = Set.of(earlier), changed = List<Size>()
+// Decides for each of `chosen` whether it rewrites a line, is appended or is there already. Returns
+// all the judgments that the file will then hold, and the changes in the order of `chosen`.
+fn merge(take earlier: Known, chosen: [Judgment]) -> (List<Judgment>, List<Change>) {
+  claim is_merge_of(result.0, (old earlier).judgments(), chosen)
+
+  claim every change in result.1 { change.is_allowed((old earlier).entries, chosen) }
+
+  var last_with_key = Map<Phrases, Place>()
+  for position, entry in earlier.entries {
+    invariant every key, place in last_with_key {
+      earlier.entries.get(place.position) is some(last)
+        and last.line_number == place.line_number
+        and last.judgment.key() == key
+    }
+
+    last_with_key[entry.judgment.key()] = Place { position, line_number: entry.line_number }
+  }
+
+  all_chosen = Set.of(chosen)
+  var merged = earlier.judgments(), present = Set.of(merged), changes = List<Change>()
   for done, judgment in chosen {
-    invariant is_merge_of(merged, earlier, chosen[..done])
+    invariant is_merge_of(merged, (old earlier).judgments(), chosen[..done])
+    invariant every change in changes { change.is_allowed((old earlier).entries, chosen) }
     invariant every one in chosen {
       if present.has(one) { merged.has(one) }
     }
 
     if not present.add(judgment) { continue }
-    if last_with_key.get(judgment.key()) is some(at)
-        and not to_keep.has(merged[at])
-        and judgment.includes(merged[at]) {
-      changed.push(at)
-      merged[at] = judgment
+    if last_with_key.get(judgment.key()) is some(last)
+        and can_replace(judgment, merged[last.position], all_chosen) {
+      changes.push(:rewrite(last.line_number, judgment))
+      merged[last.position] = judgment
     } else {
-      changed.push(merged.size)
+      changes.push(:append(judgment))
       merged.push(judgment)
     }
   }
 
-  (merged, changed)
+  (merged, changes)
+}
+
+// A phrase that's listed twice makes several collisions that match one line. Remembering one of
+// them mustn't undo another, whether that's chosen in this run or was judged before.
+fn can_replace(new: Judgment, standing: Judgment, all_chosen: Set<Judgment>) -> Bool {
+  not all_chosen.has(standing) and new.includes(standing)
 }
 
 fn rewrite(earlier: [[u8]], changes: [Change]) -> List<List<u8>> {
   claim result.size == earlier.size
   claim every at, line in earlier {
     result[at] == line or any change in changes {
-      change.line_number == at + 1 and result[at] == rewrite_line(line, change.judgment)
+      change is :rewrite(number, judgment)
+        and number == at + 1
+        and result[at] == rewrite_line(line, judgment)
     }
   }
 
   var rewritten = earlier.map(line => copy line)
   for change in changes {
-    number = change.line_number else continue
-    rewritten[number - 1] = rewrite_line(earlier[number - 1], change.judgment)
+    :rewrite(number, judgment) = change else continue
+    rewritten[number - 1] = rewrite_line(earlier[number - 1], judgment)
   }
 
   rewritten
@@ -180,12 +209,16 @@ fn rewrite_line(line: [u8], judgment: Judgment) -> List<u8> {
   lines.replace_content(text, judgment.line()).into_bytes()
 }
 
-fn append(contents: [u8], added: [Judgment]) -> List<u8> {
+fn append(contents: [u8], changes: [Change]) -> List<u8> {
   claim result.starts_with(contents)
 
+  var new_lines = ""
+  for change in changes {
+    if change is :append(judgment) { new_lines.add("{judgment.line()}\n") }
+  }
+
   is_mid_line = not contents.is_empty() and not contents.ends_with("\n")
-  line_break = if is_mid_line and not added.is_empty() { "\n" } else { "" }
-  new_lines = added.map(judgment => "{judgment.line()}\n").join("")
+  line_break = if is_mid_line and not new_lines.is_empty() { "\n" } else { "" }
   concat([contents, line_break, new_lines])
 }
 

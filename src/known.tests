@@ -10,7 +10,7 @@ test "every judgment is kept, and those with a phrase that no command has are no
     end | send | undo | * | edits | 1
     """
   known = parse(file, listing_of(mail))
-  expect known.judgments.map(judgment => judgment.distance.units) == [50, 100]
+  expect known.judgments().map(judgment => judgment.distance.units) == [50, 100]
   expect known.stale == [Stale { line_number: 4, phrase: ["send"] }]
 }
 
@@ -35,7 +35,7 @@ const end_line = "end | end | * | harmless | 0.00\n"
 // The file that results from remembering the judgments of `chosen` in `file`.
 fn revised(file: Str, chosen: Str) -> Text {
   listing = listing_of(mail)
-  revise(file, parse(chosen, listing).judgments, listing).contents.utf8_lossy()
+  revise(file, parse(chosen, listing).judgments(), listing).contents.utf8_lossy()
 }
 
 test "new lines come after all that the file holds, and begin on a fresh line" {

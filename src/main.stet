@@ -135,7 +135,7 @@ fn read_known(options: Options, listing: Listing) -> List<Judgment>? {
     )
   }
 
-  parsed.judgments
+  parsed.judgments()
 }
 
 fn read_request(options: Options) -> Request? {
@@ -167,7 +167,7 @@ fn read_inputs(options: Options) -> Inputs {
   }
 
   claim if succeeds and result.judged is some(judged) {
-    judged.is_empty() or any known.parse(_, _) returned parsed { judged == parsed.judgments }
+    judged.is_empty() or any known.parse(_, _) returned parsed { judged == parsed.judgments() }
   }
 
   request = read_request(options)
