@@ -8,182 +8,19 @@ import io
 import printf
 import ./collisions { Collision }
 import ./commands { Listing }
-import ./costs { Costs, Distance }
+import ./costs { Distance }
 import ./findings
+import ./inputs { BadInput, Inputs, Request, bad_line, bad_list, read_inputs }
 import ./judgments { Judgment }
 import ./known { Revised }
-import ./lexicon { Lexicon }
 import ./lines { BadLine }
+import ./options { Options }
 import ./report
 import ./search
 import ./selection
-import ./sounds { Accepted, Alphabet }
 import ./vocabulary
 
-// Finds voice commands that sound alike, and lists those that could delete or send something first.
-// Exits with 0 if all is clear, 1 if there's a collision or an unchecked word, and 2 for bad input.
-data Options {
-  commands: cli.File,  // lines such as: send it | mail, chat | sends
-  pronunciations: Files,  // lines such as: send S EH N D
-  costs: cli.File,  // lines such as: M N 0.3
-  sounds: cli.File?,  // the sounds to accept in place of CMUdict's 39, such as: s n d t
-  max_distance: Distance = 1,  // the furthest apart to report, where one unrelated sound is 1
-  known: cli.File?,  // judged collisions to hide, such as: send | end | mail | sends | 0.60
-  // collisions of the report to add or update in the known file, such as: 2,4-6,minor
-  remember: Text?,
-}
-
-type Files = List<cli.File> where it.size > 0
-
-Options is cli.Cli {
-  commands as "COMMANDS",
-  pronunciations as "-p --pronunciations FILE",
-  costs as "-c --costs FILE",
-  sounds as "-s --sounds FILE",
-  max_distance as "-d --max-distance N",
-  known as "-k --known FILE",
-  remember as "-r --remember LIST"
-}
-
-type BadInput { message: LogLine }
 type Unsaved { message: LogLine }
-
-// Which collisions to remember, and where.
-type Request { file: cli.File, path: Path, items: List<selection.Item> }
-
-type Inputs {
-  listing: Listing,
-  lexicon: Lexicon,
-  costs: Costs,
-  alphabet: Alphabet,
-  judged: List<Judgment>?,  // none if there's no known file
-  request: Request?,
-}
-  // A report is always about at least one command, so "all clear" can't mean that none was read.
-  claim not @listing.commands.is_empty()
-
-fn bad_line(file: cli.File, line: BadLine) -> BadInput {
-  BadInput { message: "{file}: line {line.line_number}: {line.message}" }
-}
-
-// Passes each line and its number to `handle`, and says where any problem is.
-fn read_lines<E: Shown>(file: cli.File, handle: fn([u8], Int) fails E) {
-  var counter = lines.Counter.new()
-  path = file.path()
-  io.reader(path).each_line(line => counter.read_next(number => handle(line, number))) catch e {
-    match e {
-      BadLine(line) => fail bad_line(file, line)
-      io.Error(cause) => fail BadInput { message: "{file}: {cause.reason}" }
-    }
-  }
-}
-
-// A slip in the costs may still be an accepted sound, and would silently hide the collisions that
-// its line was meant to find.
-fn warn_of_unused(names: [Text]) {
-  if names.is_empty() { return }
-  Log.line("soundalike: warning: the costs name sounds that no word has: {names.join(" ")}")
-}
-
-fn read_commands(file: cli.File) -> Listing {
-  var listing = Listing.new()
-  read_lines(file, (line, line_number) => listing.add_line(line, line_number))
-  if listing.commands.is_empty() { fail BadInput { message: "{file}: there are no commands" } }
-  listing
-}
-
-fn read_sounds(listed: cli.File?) -> Accepted {
-  file = listed else return Accepted.cmudict()
-  var accepted = Accepted.new()
-  read_lines(file, (line, _) => accepted.add_line(line))
-  accepted
-}
-
-fn bad_list(problem: selection.Problem) -> BadInput {
-  BadInput { message: "--remember: {problem}" }
-}
-
-// An empty list of costs, words or sounds would pass for a known file, and -r would spoil it.
-fn refuse_other_input(file: cli.File, options: Options) {
-  var others = [options.costs] + options.pronunciations
-  if options.sounds is some(listed) { others.push(listed) }
-  for other in others {
-    is_same = io.is_same_file(file.path(), other.path()) catch e {
-      fail BadInput { message: "{e}" }
-    }
-
-    if is_same {
-      fail BadInput { message: "{file}: the known file can't also be another input" }
-    }
-  }
-}
-
-fn read_known(options: Options, listing: Listing) -> List<Judgment>? {
-  file = try options.known
-  contents = io.reader(file.path()).read_all() catch e {
-    // With -r, it's saving the file that will create it, or say why it can't.
-    if options.remember is not none and e.reason is :missing | :not_folder { return [] }
-    fail BadInput { message: "{file}: {e.reason}" }
-  }
-
-  if options.remember is not none { refuse_other_input(file, options) }
-  parsed = known.parse(contents, listing) catch e { fail bad_line(file, e) }
-  for line in parsed.stale {
-    phrase = line.phrase.join(" ")
-    Log.line(
-      "soundalike: warning: {file}: line {line.line_number}: no command has this phrase: {phrase}"
-    )
-  }
-
-  parsed.judgments()
-}
-
-fn read_request(options: Options) -> Request? {
-  list = try options.remember
-  file = options.known else fail BadInput { message: "--remember needs --known (see --help)" }
-  items = selection.parse(list) catch e { fail bad_list(e) }
-  Request { file, path: file.path(), items }
-}
-
-fn read_inputs(options: Options) -> Inputs {
-  // A refused line, such as one with an unaccepted sound or an undeclared application, is never
-  // passed over.
-  claim if succeeds {
-    Listing.add_line never failed
-      and Accepted.add_line never failed
-      and Lexicon.add_line never failed
-      and Costs.add_line never failed
-      and known.parse never failed
-  }
-
-  claim if succeeds {
-    any read_commands(_) returned listed { result.listing.commands == listed.commands }
-  }
-
-  // Nothing is hidden without -k, and nothing is remembered without -r.
-  claim if succeeds {
-    (result.judged is none) == (options.known is none)
-      and (result.request is none) == (options.remember is none)
-  }
-
-  claim if succeeds and result.judged is some(judged) {
-    judged.is_empty() or any known.parse(_, _) returned parsed { judged == parsed.judgments() }
-  }
-
-  request = read_request(options)
-  listing = read_commands(options.commands)
-  var words = Lexicon.new(), prices = Costs.new()
-  var alphabet = Alphabet.new(read_sounds(options.sounds))
-  for file in options.pronunciations {
-    read_lines(file, (line, _) => words.add_line(line, edit alphabet))
-  }
-
-  pronounced_count = alphabet.all_names().size
-  read_lines(options.costs, (line, _) => prices.add_line(line, edit alphabet))
-  warn_of_unused(alphabet.all_names()[pronounced_count..])
-  judged = read_known(options, listing)
-  Inputs { listing, lexicon: words, costs: prices, alphabet, judged, request }
-}
 
 // Puts the collisions that `request` chooses in the known file, and returns all that it then holds.
 fn remember(request: Request, found: [Collision], inputs: Inputs) -> List<Judgment> {
@@ -220,7 +57,7 @@ fn save_judgments(request: Request, chosen: [Judgment], listing: Listing) -> Rev
   }
 
   var saved: Revised? = none, earlier: List<u8>? = none
-  io.update(request.path, contents => {
+  io.update(request.file.path(), contents => {
     claim if succeeds {
       result == known.revise(contents else [], chosen, listing).contents
     }
@@ -238,7 +75,7 @@ fn save_judgments(request: Request, chosen: [Judgment], listing: Listing) -> Rev
         // That isn't undone, since another run or an editor may already have built on it.
         if saved is some(revised)
             and earlier != revised.contents
-            and not surely_holds(request.path, earlier) {
+            and not surely_holds(request.file.path(), earlier) {
           fail Unsaved { message: "{message}, and it may have the new lines" }
         }
 
