@@ -31,6 +31,10 @@ pub fn bad_line(file: cli.File, line: BadLine) -> BadInput {
   BadInput { message: "{file}: line {line.line_number}: {line.message}" }
 }
 
+pub fn bad_list(problem: selection.Problem) -> BadInput {
+  BadInput { message: "--remember: {problem}" }
+}
+
 // Passes each line and its number to `handle`, and says where any problem is.
 fn read_lines<E: Shown>(file: cli.File, handle: fn([u8], Int) fails E) {
   var counter = lines.Counter.new()
@@ -41,13 +45,6 @@ fn read_lines<E: Shown>(file: cli.File, handle: fn([u8], Int) fails E) {
       io.Error(cause) => fail BadInput { message: "{file}: {cause.reason}" }
     }
   }
-}
-
-// A slip in the costs may still be an accepted sound, and would silently hide the collisions that
-// its line was meant to find.
-fn warn_of_unused(names: [Text]) {
-  if names.is_empty() { return }
-  Log.line("soundalike: warning: the costs name sounds that no word has: {names.join(" ")}")
 }
 
 fn read_commands(file: cli.File) -> Listing {
@@ -64,8 +61,25 @@ fn read_sounds(listed: cli.File?) -> Accepted {
   accepted
 }
 
-pub fn bad_list(problem: selection.Problem) -> BadInput {
-  BadInput { message: "--remember: {problem}" }
+// The two are read together because their order matters. The pronunciations go first, so a sound
+// that's new to the alphabet after them is one that no word has.
+fn read_words_and_costs(options: Options, edit alphabet: Alphabet) -> (Lexicon, Costs) {
+  var words = Lexicon.new(), prices = Costs.new()
+  for file in options.pronunciations {
+    read_lines(file, (line, _) => words.add_line(line, edit alphabet))
+  }
+
+  pronounced_count = alphabet.count()
+  read_lines(options.costs, (line, _) => prices.add_line(line, edit alphabet))
+  warn_of_unused(alphabet.named_since(pronounced_count))
+  (words, prices)
+}
+
+// A slip in the costs may still be an accepted sound, and would silently hide the collisions that
+// its line was meant to find.
+fn warn_of_unused(names: [Text]) {
+  if names.is_empty() { return }
+  Log.line("soundalike: warning: the costs name sounds that no word has: {names.join(" ")}")
 }
 
 // An empty list of costs, words or sounds would pass for a known file, and -r would spoil it.
@@ -137,15 +151,8 @@ pub fn read_inputs(options: Options) -> Inputs {
 
   request = read_request(options)
   listing = read_commands(options.commands)
-  var words = Lexicon.new(), prices = Costs.new()
   var alphabet = Alphabet.new(read_sounds(options.sounds))
-  for file in options.pronunciations {
-    read_lines(file, (line, _) => words.add_line(line, edit alphabet))
-  }
-
-  pronounced_count = alphabet.all_names().size
-  read_lines(options.costs, (line, _) => prices.add_line(line, edit alphabet))
-  warn_of_unused(alphabet.all_names()[pronounced_count..])
+  (words, prices) = read_words_and_costs(options, edit alphabet)
   judged = read_known(options, listing)
   Inputs { listing, lexicon: words, costs: prices, alphabet, judged, request }
 }

@@ -110,8 +110,11 @@ pub fn Alphabet.sounds(edit self, names: [Str]) -> List<Sound> {
 
 pub fn Alphabet.name(self, sound: Sound) -> Str { @printed_names[sound] }
 
-// In the order that they were first named.
-pub fn Alphabet.all_names(self) -> [Text] { @printed_names }
+// How many sounds have been named so far, including silence.
+pub fn Alphabet.count(self) -> Size { @printed_names.size }
+
+// The sounds that have been named since there were `count`, in the order that they first came up.
+pub fn Alphabet.named_since(self, count: Size) -> [Text] { @printed_names[count..] }
 
 // Ignores case and a final stress mark, so "AH0", "AH1" and "ah" are all one sound.
 fn key_of(written: Str) -> Text { unicode.name_key(without_stress(written)) }
