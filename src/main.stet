@@ -3,95 +3,16 @@
 //
 // Reads the input files, and prints the collisions among the commands.
 import cli
-import file_changes
 import io
-import printf
-import ./collisions { Collision }
-import ./commands { Listing }
 import ./costs { Distance }
 import ./findings
-import ./inputs { BadInput, Inputs, Request, bad_line, bad_list, read_inputs }
-import ./judgments { Judgment }
-import ./known { Revised }
-import ./lines { BadLine }
+import ./inputs { BadInput, Inputs, read_inputs }
 import ./options { Options }
+import ./remembering { remember }
 import ./report
+import ./saving { Unsaved, save_judgments }
 import ./search
-import ./selection
 import ./vocabulary
-
-type Unsaved { message: LogLine }
-
-// Puts the collisions that `request` chooses in the known file, and returns all that it then holds.
-fn remember(request: Request, found: [Collision], inputs: Inputs) -> List<Judgment> {
-  // The list's numbers are those of the report without -r, and all that it chooses is then hidden.
-  claim if succeeds {
-    every at, collision in findings.without_hidden(found, inputs.judged else []) {
-      if selection.is_chosen(at + 1, collision, request.items) {
-        findings.is_hidden(collision, result)
-      }
-    }
-  }
-
-  shown = findings.of(found, inputs.judged).shown
-  positions = selection.choose(request.items, shown) catch e { fail bad_list(e) }
-  chosen = positions.map(at => Judgment.of(shown[at]))
-  saved = save_judgments(request, chosen, inputs.listing)
-  prove every i, at in positions {
-    saved.judgments.has(chosen[i]) and chosen[i].matches(shown[at]) and chosen[i].covers(shown[at])
-  }
-
-  prove every at in positions { findings.is_hidden(shown[at], saved.judgments) }
-  for change in saved.changes {
-    io.print_error(printf.replace_control_chars(change.message()))
-  }
-
-  saved.judgments
-}
-
-// The file is read again, since another run or an editor may have added to it during the search.
-// It's replaced whole, since a torn line that ended in "0." would hide more than was judged.
-fn save_judgments(request: Request, chosen: [Judgment], listing: Listing) -> Revised {
-  claim if succeeds {
-    every judgment in chosen { result.judgments.has(judgment) }
-  }
-
-  var saved: Revised? = none, earlier: List<u8>? = none
-  io.update(request.file.path(), contents => {
-    claim if succeeds {
-      result == known.revise(contents else [], chosen, listing).contents
-    }
-
-    revised = known.revise(contents else [], chosen, listing)
-    (saved, earlier) = (revised, contents.map(bytes => copy bytes))
-    revised.contents
-  }) catch e {
-    match e {
-      BadLine(line) => fail bad_line(request.file, line)
-      io.Error(cause) => {
-        message: LogLine = "{request.file}: can't be written: {cause.reason}"
-
-        // An update can fail after the new file has taken its place, if the folder can't be synced.
-        // That isn't undone, since another run or an editor may already have built on it.
-        if saved is some(revised)
-            and earlier != revised.contents
-            and not surely_holds(request.file.path(), earlier) {
-          fail Unsaved { message: "{message}, and it may have the new lines" }
-        }
-
-        fail Unsaved { message }
-      }
-    }
-  }
-
-  saved else panic("an update that succeeds has called its function")
-}
-
-// `contents` is none for a missing file. Nothing is sure of one that can't be read.
-fn surely_holds(path: Path, contents: [u8]?) -> Bool {
-  now = file_changes.snapshot(path) catch _ { return false }
-  now.bytes == contents
-}
 
 // Remembers what was asked for, prints the report, and returns whether all is clear.
 fn check(inputs: Inputs, limit: Distance) -> Bool fails BadInput | Unsaved | io.Error {
