@@ -18,11 +18,11 @@ None.
 ## Other rules
 ### Comparing
 - Commands are active together when one application has all of them. One application has the focus at a time, and keeps it between the two halves of a pair.
-- A pair is any two commands, however long, or one command said twice. It's compared only with single commands that aren't in it, so "go" isn't compared with "go" + "a", even if "a" is faint and deletes something.
+- A pair is any two commands, however long, or one command said twice. It's never compared with a command that's in it, so "go" isn't compared with "go" + "a", even if "a" is faint and deletes something.
 - Half of a pair can be dropped altogether. So if "a" deletes something, a harmless "write" collides with "right" + "a" in the first rank.
 - A sound that ends one word and begins the next is said twice. So "left" + "tab" is a dropped T away from a command that's said L EH F T AE B.
 - A phrase that's listed twice collides with itself at distance zero, if both lines are active in one application.
-- An unchecked command isn't compared at all, either alone or as half of a pair.
+- An unchecked command isn't compared at all, either alone or as half of a pair. A file with only such commands still gets a report.
 
 ### The report
 - A collision takes the rank of the worst command in it, since a mishearing can go either way.

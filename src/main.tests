@@ -1,6 +1,6 @@
 // The simulated machine that runs the real main, and the samples that several scenes share. The
 // scenes are in scenes/, which has a file for each subject. Only README.md's examples are here.
-import server/scenarios { CommandResult, run_command }
+import server/scenarios { CommandResult, read_file, run_command }
 
 pub const pronunciations = """
   ;;; a sample
@@ -84,5 +84,31 @@ test "the README's first example prints the report that it shows" with scenarios
   with_files(example_commands, example_pronunciations, example_costs, () => {
     expect run_command("{everything} -d 0.6")
       == CommandResult { exit_code: 1, stdout: example_report.utf8_lossy() }
+  })
+}
+
+test "the README's example of -r saves and prints what it shows" with scenarios {
+  saved = """
+    send | end | chat, mail | sends | 0.60
+    align | a | line | editor | edits | 0.00
+    align | line | editor | edits | 0.40
+
+    """
+  stdout = """
+    UNCHECKED
+
+    "kubectl" has no pronunciation, in:
+       "kubectl apply" (line 11, sends)
+
+    Applications: browser (1), chat (1), editor (5), mail (1), terminal (1)
+    Known and not shown: 3
+    0 collisions among 9 checked commands, with 1 unchecked.
+
+    """
+  with_files(example_commands, example_pronunciations, example_costs, () => {
+    expect run_command("{with_known} -r 1,minor")
+      == CommandResult { exit_code: 1, stdout, stderr: saved }
+    expect read_file("known") == saved
+    expect run_command(with_known) == CommandResult { exit_code: 1, stdout }
   })
 }
