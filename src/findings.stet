@@ -50,7 +50,7 @@ pub fn of(take found: List<Collision>, judged: [Judgment]?) -> Findings {
   }
 
   all = judged else return Findings { shown: found }
-  by_key = all.group_by(judgment => judgment.key())
+  by_key = index_by_key(all)
   found_count = found.size
   var shown = List<Collision>(), worse = Set<Size>()
   for collision in take found {
@@ -70,7 +70,7 @@ pub fn of(take found: List<Collision>, judged: [Judgment]?) -> Findings {
   Findings { hidden_count: found_count - shown.size, shown, worse }
 }
 
-spec fn is_index(by_key: Map<Phrases, List<Judgment>>, judged: [Judgment]) -> Bool {
+spec fn is_index(by_key: Map<Phrases, List<read Judgment>>, judged: [Judgment]) -> Bool {
   (every judgment in judged {
     by_key.get(judgment.key()) is some(group) and group.has(judgment)
   })
@@ -79,11 +79,25 @@ spec fn is_index(by_key: Map<Phrases, List<Judgment>>, judged: [Judgment]) -> Bo
     }
 }
 
+// This borrows the judgments, where `group_by` would copy them and their keys.
+fn index_by_key(judged: [Judgment]) -> Map<Phrases, List<read Judgment>> {
+  claim is_index(result, judged)
+
+  var by_key = Map<Phrases, List<read Judgment>>()
+  for at, judgment in judged {
+    invariant is_index(by_key, judged[..at])
+
+    by_key.get_or_insert(judgment.key(), []).push(judgment)
+  }
+
+  by_key
+}
+
 type Verdict = unjudged | worse | hidden
 
 fn verdict(
   collision: Collision,
-  by_key: Map<Phrases, List<Judgment>>,
+  by_key: Map<Phrases, List<read Judgment>>,
   judged: ProofOnly<[Judgment]>,
 ) -> Verdict {
   proved require is_index(by_key, judged)
